@@ -1,0 +1,21 @@
+# Notes
+
+## Open questions
+- **Is a file at risk when the evidence can't settle it?** Here it is. A `chmod` looks just like a
+  rewrite that kept the size and the date, and a busy folder hides a rename that no survey saw. Such
+  files are listed apart, as unconfirmed, and the proposed folders cover them.
+- **Does the backup copy a file that's dated exactly at the previous run's start?** Taken as no,
+  which is the safer answer, and what `find -newer` does.
+- **What does a restore use?** Taken as the latest full run and every run since, with later copies
+  replacing earlier ones and nothing deleted. A log with no full run is refused.
+- **How short is a short list?** Ten folders, unless the user gives another number.
+
+## Rules that must always hold
+1. A file is never passed as safe unless a run copied it, as it is now and where it is now, or
+   tonight's run will.
+2. A file under a renamed folder is unprotected at its new path until a run would have copied it.
+3. The proposed folders cover every file found at risk.
+4. Files dated in the future are listed separately, as being copied over and over.
+5. What couldn't be read is never passed over in silence.
+6. A survey changes nothing in the tree that it looks at.
+7. Earlier surveys aren't lost to a crash, or to another survey at the same time.
