@@ -1,0 +1,51 @@
+// Reads the log of the backup's runs, which has a line for each run that finished:
+//
+//     2027-01-03T22:00:00+01:00 full
+//     2027-01-04T22:00:00+01:00
+//     2027-01-05T09:30:00+01:00 copied ./bench-2/lot-7/
+import system
+import zone
+import ./tree_paths
+
+pub type Kind =
+  | full
+  | incremental
+  | recopy(folder: Text)  // one folder was copied again, whatever its files' dates
+
+pub data Entry { started: Moment, kind: Kind }
+
+pub table Problem | message: Str {
+  bad_time        | "expected a time with its offset, such as 2027-01-04T22:00:00+01:00"
+  in_future       | "this run starts in the future, so its time or this machine's clock is wrong"
+  bad_kind        | "expected `full`, `incremental` or `copied FOLDER` after the time"
+  bad_folder      | "expected a folder relative to the top of the tree, with no `..`"
+}
+
+pub data BadLine { number: Int, problem: Problem }
+
+fn parse_kind(text: Str) -> Kind {
+  if text == "full" { return :full }
+  if text == "" or text == "incremental" { return :incremental }
+  folder = text.strip_prefix("copied ") else fail Problem.bad_kind
+  :recopy(tree_paths.parse_folder(folder.trim()) else fail Problem.bad_folder)
+}
+
+fn parse_entry(line: Str, now: Moment) -> Entry {
+  (time, rest) = line.cut(' ')
+  started = zone.parse_iso8601(time)?.moment() else fail Problem.bad_time
+  if started > now { fail Problem.in_future }
+  Entry { started, kind: parse_kind((rest else "").trim()) }
+}
+
+pub fn parse(contents: [u8], now: Moment) -> List<Entry> {
+  text = system.decode_file_name(contents)  // A folder's name needn't be UTF-8.
+  var entries = List<Entry>()
+  for index, untrimmed in text.lines() {
+    line = untrimmed.trim()
+    if line.is_empty() or line.starts_with("#") { continue }
+    entry = parse_entry(line, now) catch problem { fail BadLine { number: index + 1, problem } }
+    entries.push(entry)
+  }
+
+  entries
+}

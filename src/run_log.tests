@@ -1,0 +1,27 @@
+const now = Moment.from_seconds(86_400)
+
+test "reads each kind of run, and skips comments and blank lines" {
+  log = """
+    # nightly
+    1970-01-01T01:00:10+01:00 full\r
+
+    1970-01-01T00:00:20,500000000+00:00
+    1970-01-01T00:00:30Z  incremental
+    1970-01-01T00:00:40Z copied bench 2/lot-7
+    """
+  expect parse(log, now) == [
+    Entry { started: Moment.from_seconds(10), kind: :full },
+    Entry { started: Moment.from_ms(20_500), kind: :incremental },
+    Entry { started: Moment.from_seconds(30), kind: :incremental },
+    Entry { started: Moment.from_seconds(40), kind: :recopy("./bench 2/lot-7/") },
+  ]
+}
+
+test "names the line that's wrong" {
+  expect parse("\nyesterday", now) fails BadLine { number: 2, problem: :bad_time }
+  expect parse("1970-01-01T00:00:10", now) fails BadLine { number: 1, problem: :bad_time }
+  expect parse("1970-01-02T00:00:01Z", now) fails BadLine { number: 1, problem: :in_future }
+  expect parse("1970-01-01T00:00:10Z failed", now) fails BadLine { number: 1, problem: :bad_kind }
+  expect parse("1970-01-01T00:00:10Z copied ", now) fails BadLine { number: 1, problem: :bad_kind }
+  expect parse("1970-01-01T00:00:10Z copied /a", now) fails BadLine { problem: :bad_folder, .. }
+}

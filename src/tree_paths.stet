@@ -1,0 +1,34 @@
+// Paths inside the surveyed tree. The top is "./", a folder is "./a/b/" and a file is "./a/b/c".
+// A folder's path ends in a slash, so it's a prefix of just the paths that are below it.
+
+pub const top = "./"
+
+// Returns the folder that holds a file or another folder, or "" for the top.
+pub fn parent(path: Str) -> Str {
+  slash = path.trim_suffix("/").find_last('/') else return ""
+  path[..slash + 1]
+}
+
+// Reads a folder as a person would write it, such as "a/b", "./a/b/" or ".". Returns none if it's
+// empty or absolute, or has a "..".
+pub fn parse_folder(text: Str) -> Text? {
+  if text.is_empty() or text.starts_with("/") { return none }
+  var folder: Text = top
+  for name in text.split('/') {
+    if name == ".." { return none }
+    if name != "" and name != "." { folder.add("{name}/") }
+  }
+
+  folder
+}
+
+expect parent("./a/b/c") == "./a/b/"
+expect parent("./a/b/") == "./a/"
+expect parent("./a") == top
+expect parent(top) == ""
+
+test "a folder may be spelled in several ways, but can't leave the tree" {
+  expect parse_folder(each("a/b c", "./a/b c/", "a//./b c")) == "./a/b c/"
+  expect parse_folder(each(".", "./")) == "./"
+  expect parse_folder(each("", "/srv/a", "a/../b")) is none
+}
