@@ -1,0 +1,121 @@
+// What one walk of the tree found. Only metadata is read, and no file is opened.
+import file_details
+import file_trees { WalkEntry }
+import io
+import system
+import unix { FileInfo, Metadata }
+import ./tree_paths
+
+// What stays the same when a file is moved. The device is left out, since its number can change at
+// a reboot.
+pub data Version { inode: Int, size: Int, modified: Moment }
+
+// A regular file or a symbolic link.
+pub data File {
+  path: Text,
+  version: Version,
+  // The kernel's ctime. Any write, move or change of date sets it, and no program can set it back.
+  changed: Moment,
+}
+
+// Inode numbers are reused, so a folder is known by its birth time too, where the disk has one.
+pub type FolderId = born(inode: Int, nanos: Int) | on_device(inode: Int, device: Int)
+
+pub data Folder {
+  path: Text,
+  id: FolderId,
+  // It has had its name in its parent since this time or earlier. A mount point has none, since
+  // mounting leaves no stamp.
+  named_by: Moment?,
+}
+
+// Something that couldn't be examined. For a folder, that goes for all that's below it.
+pub data Unread { path: Text, reason: Text }
+
+pub data Survey {
+  started: Moment,
+  finished: Moment,
+  folders: List<Folder> = [],  // each comes after its parent
+  files: List<File> = [],
+  unread: List<Unread> = [],
+}
+
+fn path_of(entry: WalkEntry) -> Text {
+  "{tree_paths.top}{system.decode_file_name(entry.relative_path)}"
+}
+
+fn error_at(entry: WalkEntry, reason: system.FsError) -> io.Error {
+  io.Error { path: path_of(entry), reason }
+}
+
+fn folder_id(opened: system.OpenFile, metadata: Metadata) -> FolderId {
+  if FileInfo.id_of(opened) is :ok(identity) and identity.created is some(nanos) {
+    return :born(metadata.inode, nanos)
+  }
+
+  :on_device(metadata.inode, metadata.device)
+}
+
+fn examine_folder(entry: WalkEntry) -> Folder {
+  opened = file_trees.open_entry(entry) else fail error_at(entry, :changed)
+  own = file_details.metadata_of(opened)
+
+  // A rename stamps both the folder and its new parent, so the earlier of the two stamps is the
+  // latest that it can have happened. The parent is read now, in case of a rename during the walk.
+  parent = match FileInfo.stat(:below(entry.folder, []), false) {
+    :ok(metadata) => metadata
+    :failed(reason) => fail error_at(entry, reason)
+  }
+
+  stamp = min(own.changed.moment(), parent.changed.moment())
+  Folder {
+    path: "{path_of(entry)}/",
+    id: folder_id(opened.handle, own),
+    named_by: if own.device == parent.device { stamp } else { none },
+  }
+}
+
+// Returns none if the file is gone, or is a pipe, a socket or a device.
+fn examine_file(entry: WalkEntry) -> File? {
+  metadata = try file_trees.metadata_of(entry)
+  if metadata.kind is :folder { fail error_at(entry, :changed) }
+  if metadata.kind is not :file | :link { return none }
+  File {
+    path: path_of(entry),
+    version: Version {
+      inode: metadata.inode,
+      size: metadata.size,
+      modified: metadata.modified.moment(),
+    },
+    changed: metadata.changed.moment(),
+  }
+}
+
+fn Survey.add(edit self, entry: WalkEntry) {
+  match entry.event {
+    :found(:folder) => @folders.push(examine_folder(entry))
+    :found(_) => if examine_file(entry) is some(file) { @files.push(file) }
+    :failed(reason) => fail error_at(entry, reason)
+    :leaving(_) => {}
+  }
+}
+
+// Fails if the top can't be read. What can't be read below it goes in `unread`.
+pub fn walk(root: Path) -> Survey {
+  started = Clock.now()
+  top = io.Folder.open_to_read(root)
+  id = folder_id(top.handle, file_details.metadata_of(top))
+  var survey = Survey { started, finished: started }
+  survey.folders.push(Folder { path: tree_paths.top, id, named_by: none })
+  file_trees.walk_in(top, entry => {
+    survey.add(entry) catch e {
+      survey.unread.push(Unread { path: path_of(entry), reason: "{e.reason}" })
+      return :skip
+    }
+
+    :enter
+  })
+
+  survey.finished = Clock.now()
+  survey
+}

@@ -1,0 +1,53 @@
+import system { FakeDisk, FileTime }
+import tasks
+
+with Fs, Disk, FileInfo, FileControl = FakeDisk.new()
+
+fn make_tree() {
+  io.make_folders("tree/a/b")
+  io.save("tree/a/b/result", "1.31")
+  io.save("tree/notes", "")
+}
+
+test "lists files and links with their own dates, and follows no link" {
+  make_tree()
+  file_details.make_symlink("a", "tree/link")
+  file_details.make_pipe("tree/pipe", 0o600)
+  file_details.set_times("tree/a/b/result", FileTime.from_seconds(-5), FileTime.from_seconds(0))
+
+  found = walk("tree")
+  expect found.folders.map(folder => folder.path) == ["./", "./a/", "./a/b/"]
+  expect found.files.map(file => file.path) == ["./a/b/result", "./link", "./notes"]
+  expect found.files[0].version.size == 4
+  expect found.files[0].version.modified == Moment.from_seconds(-5)
+  expect (found.files[0].changed - Clock.now()).abs() < 1s
+  expect found.unread.is_empty()
+}
+
+test "a rename shows in a folder's stamp, and a new file in the folder doesn't" {
+  make_tree()
+  _ = tasks.sleep(1h)
+  io.save("tree/a/b/another", "")
+  expect walk("tree").folders[2].named_by is some(at) and at < Clock.now() - 59m
+
+  io.rename("tree/a/b", "tree/a/c")
+  expect walk("tree").folders[2].named_by is some(later) and later > Clock.now() - 1s
+}
+
+test "a mount point has no stamp" {
+  make_tree()
+  Fs.mount("tree/a/b")
+  expect walk("tree").folders[2].named_by is none
+}
+
+test "a folder that can't be read is noted, and the walk goes on" {
+  make_tree()
+  file_details.chmod("tree/a", 0)
+  found = walk("tree")
+  expect found.unread == [Unread { path: "./a", reason: "access is denied" }]
+  expect found.files.map(file => file.path) == ["./notes"]
+}
+
+test "a missing tree is a failure, and not an empty survey" {
+  expect walk("tree") fails io.Error { reason: :missing, .. }
+}
