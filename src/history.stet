@@ -1,0 +1,206 @@
+// All the surveys so far, folded into what each path has held and when. It records only what was
+// seen, and not what was copied, so a run can be logged late or corrected.
+import ./survey { File, Folder, FolderId, Survey, Version }
+import ./tree_paths
+
+// How a file or a folder came to its path.
+pub type Origin =
+  | unknown                  // no earlier survey had looked there
+  | appeared(after: Moment)  // the survey that started at this time didn't find it
+  | moved(from: Text)
+
+// A time for which one file stayed at one path, untouched.
+pub data Stay {
+  version: Version,
+  changed: Moment,
+  first_changed: Moment,  // `changed` when this version was first seen, before any move or chmod
+  origin: Origin,
+  there_by: Moment,  // the latest that the stay can have begun
+  last_seen: Moment,
+  gone_by: Moment? = none,
+}
+
+pub data FolderStay { id: FolderId, origin: Origin, there_by: Moment }
+
+pub data History {
+  root: Text,
+  surveyed: Moment? = none,   // when the latest survey started
+  unread: Set<Text> = Set(),  // what that survey couldn't examine
+  folders: Map<Text, FolderStay> = Map(),
+  files: Map<Text, List<Stay>> = Map(),  // oldest first
+}
+
+pub data ClockWentBack { from: Moment }
+
+// The top of the tree is taken to have been in place since before any run.
+const long_ago = Moment.from_seconds(-576_460_752_304)
+
+// Returns the latest time at which something that's new at its path can have got there. `stamp` is
+// its own, and `folder_there_by` is its folder's, since renaming a folder stamps nothing inside it.
+fn latest_arrival(
+  stamp: Moment,
+  folder_there_by: Moment,
+  absent_at: Moment?,
+  found_by: Moment,
+) -> Moment {
+  stamped = max(stamp, folder_there_by)
+
+  // Stamps from before a survey that didn't find it show nothing, as after a disk is mounted.
+  if absent_at is some(absent) and stamped < absent { return found_by }
+  min(stamped, found_by)
+}
+
+// Whether `path` or a folder above it is among `unread`, whose folders have no slash at the end.
+fn is_hidden(path: Str, unread: Set<Text>) -> Bool {
+  if unread.is_empty() { return false }
+  var at = path
+  while not at.is_empty() {
+    if unread.has(at.trim_suffix("/")) { return true }
+    at = tree_paths.parent(at)
+  }
+
+  false
+}
+
+fn History.last_looked(self, path: Str) -> Moment? {
+  if is_hidden(path, @unread) { none } else { @surveyed }
+}
+
+fn origin_of(absent_at: Moment?) -> Origin {
+  if absent_at is some(after) { :appeared(after) } else { :unknown }
+}
+
+pub fn History.folder_of(self, path: Str) -> read FolderStay {
+  @folders.get(tree_paths.parent(path)) else panic("a folder is surveyed before its contents")
+}
+
+// A folder that two surveys in a row find at one path is taken to have stayed there in between.
+// Its stamps can't confirm that, since every new file moves them on.
+fn History.folder_stay(
+  self,
+  folder: Folder,
+  old_paths: Map<FolderId, Text>,
+  found_by: Moment,
+) -> FolderStay {
+  is_top = folder.path == tree_paths.top
+  if is_top and @surveyed is none {
+    return FolderStay { id: folder.id, origin: :unknown, there_by: long_ago }
+  }
+
+  parent_there_by = if is_top { long_ago } else { @folder_of(folder.path).there_by }
+  if @folders.get(folder.path) is some(stay)
+      and stay.id == folder.id
+      and parent_there_by <= stay.there_by {
+    return stay
+  }
+
+  absent_at = @last_looked(folder.path)
+  origin: Origin = if old_paths.get(folder.id) is some(from) and from != folder.path {
+    :moved(from)
+  } else {
+    origin_of(absent_at)
+  }
+
+  there_by = latest_arrival(folder.named_by else found_by, parent_there_by, absent_at, found_by)
+  FolderStay { id: folder.id, origin, there_by }
+}
+
+fn History.add_folders(edit self, survey: Survey, unread: Set<Text>) {
+  old_paths = Map.of_pairs(@folders.map((path, stay) => (stay.id, path)))
+  for folder in survey.folders {
+    @folders[folder.path] = @folder_stay(folder, old_paths, survey.finished)
+  }
+
+  found = Set.of(survey.folders.map(folder => folder.path))
+  @folders.retain((path, _) => found.has(path) or is_hidden(path, unread))
+}
+
+// A file that has left this path since the previous survey.
+data Departure { path: Text, first_changed: Moment }
+
+// Ends the stays of the files that are no longer at their paths, and returns them by version.
+fn History.end_stays(edit self, survey: Survey, unread: Set<Text>) -> Map<Version, Departure> {
+  found = Map.of(survey.files, file => (file.path, file.version))
+  var departures = Map<Version, Departure>()
+  for path, edit stays in @files {
+    edit stay = stays.last() else continue
+    is_gone = if found.get(path) is some(version) {
+      version != stay.version
+    } else {
+      not is_hidden(path, unread)
+    }
+
+    if is_gone and stay.gone_by is none {
+      stay.gone_by = survey.finished
+      departures[stay.version] = Departure { path, first_changed: stay.first_changed }
+    }
+  }
+
+  departures
+}
+
+// Returns the stay that a file begins, if it turns out to be new at its path or to have been
+// touched.
+fn History.new_stay(self, file: File, departures: Map<Version, Departure>, survey: Survey) -> Stay {
+  absent_at = @last_looked(file.path)
+  departure = departures.get(file.version)
+  Stay {
+    version: file.version,
+    changed: file.changed,
+    first_changed: departure?.first_changed else file.changed,
+    origin: if departure is some(left) { :moved(left.path) } else { origin_of(absent_at) },
+    there_by: latest_arrival(
+      file.changed,
+      @folder_of(file.path).there_by,
+      absent_at,
+      survey.finished,
+    ),
+    last_seen: survey.started,
+  }
+}
+
+// Extends a path's last stay if nothing has disturbed it, and otherwise begins the new one.
+fn extend_or_begin(edit stays: List<Stay>, take new: Stay, folder_there_by: Moment) {
+  if edit stays.last() is some(stay) and stay.gone_by is none and stay.version == new.version {
+    if stay.changed == new.changed and folder_there_by <= stay.there_by {
+      stay.last_seen = new.last_seen
+      return
+    }
+
+    stay.gone_by = new.there_by
+    new.origin = stay.origin
+    new.first_changed = stay.first_changed
+  }
+
+  stays.push(new)
+}
+
+// Folds in a fresh survey. What it couldn't read is remembered as it was last seen.
+pub fn History.add(edit self, survey: Survey) {
+  if @surveyed is some(previous) and survey.started < previous {
+    fail ClockWentBack { from: previous }
+  }
+
+  if survey.finished < survey.started { fail ClockWentBack { from: survey.started } }
+
+  unread = Set.of(survey.unread.map(entry => entry.path))
+  @add_folders(survey, unread)
+  departures = @end_stays(survey, unread)
+  for file in survey.files {
+    new = @new_stay(file, departures, survey)
+    folder_there_by = @folder_of(file.path).there_by
+    extend_or_begin(edit @files.get_or_insert(file.path, []), new, folder_there_by)
+  }
+
+  @surveyed = survey.started
+  @unread = unread
+}
+
+// Drops the stays that ended before a full run, since no restore goes back further than that.
+pub fn History.forget_before(edit self, full_run: Moment) {
+  for _, edit stays in @files {
+    stays.retain(stay => (stay.gone_by else full_run) >= full_run)
+  }
+
+  @files.retain((_, stays) => not stays.is_empty())
+}
