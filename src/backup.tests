@@ -1,0 +1,35 @@
+fn at(seconds: u16) -> Moment { Moment.from_seconds(seconds) }
+
+// The log is out of order, and has a full run that a later one replaces.
+fn sample() -> Backup {
+  Backup([
+    Entry { started: at(400), kind: :incremental },
+    Entry { started: at(200), kind: :full },
+    Entry { started: at(100), kind: :full },
+    Entry { started: at(500), kind: :recopy("./a/") },
+    Entry { started: at(300), kind: :incremental },
+  ])
+}
+
+test "a restore starts from the latest full run, and a recopy doesn't move the cutoff" {
+  expect sample().runs.map(run => run.scope)
+    == [:everything, :modified_after(at(200)), :modified_after(at(300)), :folder("./a/")]
+  expect sample().copies_tonight(at(401)) and not sample().copies_tonight(at(400))
+}
+
+test "a tie counts as not copied" {
+  expect sample().copied_between("./x", at(301), from: at(399), until: at(999))
+  expect not sample().copied_between("./x", at(300), from: at(399), until: at(999))
+  expect not sample().copied_between("./x", at(301), from: at(400), until: at(999))
+}
+
+test "a recopy takes what's in its folder at the time, whatever the date" {
+  expect sample().copied_between("./a/b/x", at(0), from: at(450), until: at(999))
+  expect not sample().copied_between("./ab/x", at(0), from: at(450), until: at(999))
+  expect not sample().copied_between("./a/b/x", at(0), from: at(450), until: at(499))
+}
+
+test "there's no restore without a full run" {
+  expect Backup([]) fails NoFullRun {}
+  expect Backup([Entry { started: at(1), kind: :incremental }]) fails NoFullRun {}
+}

@@ -1,0 +1,59 @@
+import ./site { Site }
+
+// Takes a fresh survey first.
+fn held(edit site: Site, path: Str) -> Holding {
+  _ = site.survey()
+  holding(site.backup(), path, site.history.files.get(path) else panic("no such file"))
+}
+
+test "ordinary work is safe, before tonight's run and after it" {
+  var site = Site(["./a/x", "./a/y"])
+  site.tree.write("./a/y")
+  site.tree.write("./b/new")
+  for _ in 0..3 {
+    for path in ["./a/x", "./a/y", "./b/new"] { expect held(edit site, path) == :current }
+    site.run_incremental()
+  }
+}
+
+test "a file under a renamed folder is missing until a run would have copied it" {
+  var site = Site(["./a/x"])
+  site.tree.move("./a/", "./b/")
+  for _ in 0..3 {
+    expect held(edit site, "./b/x") == :nothing
+    site.run_incremental()
+    site.recopy("./a/")
+  }
+
+  match each(0..3) {
+    0 => site.run_full()
+    1 => site.recopy("./b/")
+    else => site.tree.write("./b/x")
+  }
+
+  expect held(edit site, "./b/x") == :current
+}
+
+test "a file that's replaced by one with an old date is outdated" {
+  var site = Site(["./x"])
+  copied = site.tree.nodes["./x"].modified
+  site.tree.write("./x", age: 48h)
+  expect held(edit site, "./x") == :earlier(copied)
+}
+
+test "a rewrite that keeps the size and the date isn't passed as safe" {
+  var site = Site(["./x"])
+  site.tree.write_dated("./x", site.tree.nodes["./x"].modified)
+  expect held(edit site, "./x") == :lookalike
+}
+
+test "undoing a rename makes the old copy good again, unless a full run has replaced it" {
+  var site = Site(["./a/x"])
+  _ = site.survey()
+  site.tree.move("./a/", "./b/")
+  _ = site.survey()
+  has_full_run = each(false, true)
+  if has_full_run { site.run_full() } else { site.run_incremental() }
+  site.tree.move("./b/", "./a/")
+  expect held(edit site, "./a/x") == if has_full_run { :nothing } else { :current }
+}

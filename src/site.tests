@@ -1,0 +1,64 @@
+// A tree with a backup that really copies, so that tests can compare the model with the truth.
+import ./backup { Backup }
+import ./history { History }
+import ./run_log { Entry, Kind }
+import ./survey { Survey }
+import ./world { Node, World }
+
+pub data Site {
+  tree: World,
+  history: History = History { root: "/tree" },
+  log: List<Entry> = [],
+  copies: Map<Text, Moment> = Map(),  // the contents that a restore would put at each path
+  previous_run: Moment = Moment.epoch(),
+}
+
+// Returns a site whose files have been surveyed, and then backed up in full.
+pub fn Site.new(paths: [Str]) -> Site {
+  var site = Site { tree: World() }
+  for path in paths { site.tree.write(path) }
+  _ = site.survey()
+  site.run_full()
+  site
+}
+
+fn Site.run(edit self, kind: Kind, selects: fn(Str, Node) -> Bool) {
+  @log.push(Entry { started: @tree.tick(), kind })
+  for path, node in @tree.nodes {
+    if selects(path, node) { @copies[path] = node.written }
+  }
+}
+
+pub fn Site.run_full(edit self) {
+  @copies = Map()
+  @run(:full, (_, _) => true)
+  @previous_run = @tree.now
+}
+
+pub fn Site.run_incremental(edit self) {
+  since = @previous_run
+  @run(:incremental, (_, node) => node.modified > since)
+  @previous_run = @tree.now
+}
+
+pub fn Site.recopy(edit self, folder: Str) {
+  @run(:recopy(folder), (path, _) => path.starts_with(folder))
+}
+
+pub fn Site.survey(edit self, locked: Str? = none) -> Survey {
+  found = @tree.survey(locked)
+  @history.add(found)
+  found
+}
+
+pub fn Site.backup(self) -> Backup { Backup(@log) }
+
+// Returns the files that a restore would get wrong after one more incremental run, in order.
+pub fn Site.truly_missed(self) -> List<Text> {
+  var tomorrow = copy self
+  tomorrow.run_incremental()
+  @tree.nodes
+    .filter((path, node) => not path.ends_with("/") and tomorrow.copies.get(path) != node.written)
+    .keys()
+    .sorted()
+}
