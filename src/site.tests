@@ -57,8 +57,6 @@ pub fn Site.backup(self) -> Backup { Backup(@log) }
 pub fn Site.truly_missed(self) -> List<Text> {
   var tomorrow = copy self
   tomorrow.run_incremental()
-  @tree.nodes
-    .filter((path, node) => not path.ends_with("/") and tomorrow.copies.get(path) != node.written)
-    .keys()
-    .sorted()
+  files = @tree.nodes.keys().filter(path => path.starts_with("./") and not path.ends_with("/"))
+  files.filter(path => tomorrow.copies.get(path) != @tree.nodes[path].written).sorted()
 }

@@ -76,7 +76,8 @@ pub fn World.move(edit self, from: Str, to: Str) {
   @stamp(parent(to))
 }
 
-// `locked` is a folder that the survey can't read.
+// `locked` is a folder that the survey can't read. Paths that don't begin with ./ are outside the
+// tree.
 pub fn World.survey(edit self, locked: Str? = none) -> Survey {
   now = @tick()
   var found = Survey { started: now, finished: now + 1s }
@@ -86,6 +87,7 @@ pub fn World.survey(edit self, locked: Str? = none) -> Survey {
 
   for entry in @nodes.entry_list().sorted_by(entry => entry.key) {
     (path, node) = (entry.key, entry.value)
+    if not path.starts_with(top) { continue }
     if locked is some(folder) and path.starts_with(folder) { continue }
     if path.ends_with("/") {
       named_by = @nodes.get(parent(path)).map(above => min(above.changed, node.changed))

@@ -1,0 +1,121 @@
+// Decides which of a survey's files are at risk, and traces each to its cause.
+import ./backup { Backup }
+import ./clocks
+import ./history { History, Stay }
+import ./restore { Holding }
+import ./survey { File }
+import ./tree_paths
+
+pub table Cause | title: Str {
+  move          | "Moved or renamed"
+  old_date      | "Arrived with an old date"
+  bad_clock     | "Dated by a bad clock"
+  unconfirmed   | "Can't be confirmed"
+}
+
+pub type Evidence =
+  | folder_moved(from: Text, to: Text)
+  | file_moved(from: Text)
+  | folder_brought_in(folder: Text)
+  | arrived_old(at: Moment)
+  | slow_clock(lag: Duration)
+  | unset_clock
+  | slow_disk_clock  // the disk stamped it before a survey that didn't find it
+  | touched(at: Moment)
+  | folder_unseen(folder: Text, there_by: Moment)  // it may have come after the run that mattered
+
+pub table Evidence.cause(self) -> Cause {
+  :folder_moved(..) or :file_moved(..)                => :move
+  :folder_brought_in(..) or :arrived_old(..)          => :old_date
+  :slow_clock(..) or :unset_clock or :slow_disk_clock => :bad_clock
+  :touched(..) or :folder_unseen(..)                  => :unconfirmed
+}
+
+pub data Risk { file: File, holding: Holding, evidence: Evidence }
+
+pub data Findings { at_risk: List<Risk>, future: List<File> }
+
+fn stays_at(history: History, path: Str) -> [Stay] {
+  history.files.get(path) else panic("the survey is in the history")
+}
+
+fn latest_stay(history: History, path: Str) -> read Stay {
+  stays_at(history, path).last() else panic("a surveyed file has a stay")
+}
+
+// Returns the folders above a file that may have come to their paths after it was last touched,
+// outermost first.
+fn later_folders(history: History, file: File) -> List<Text> {
+  var folders = List<Text>(), folder = tree_paths.parent(file.path)
+  while history.folders.get(folder) is some(stay) and stay.there_by > file.changed {
+    folders.push(folder)
+    folder = tree_paths.parent(folder)
+  }
+
+  folders.reversed()
+}
+
+// Finds the folder whose move brought a file here. Where the file's old path is known, a move only
+// counts if it accounts for that.
+fn moved_folder(history: History, file: File, old_path: Str?) -> Evidence? {
+  for folder in later_folders(history, file) {
+    :moved(from) = history.folders[folder].origin else continue
+    if old_path is none or old_path == "{from}{file.path[folder.size..]}" {
+      return :folder_moved(from, folder)
+    }
+  }
+
+  none
+}
+
+// Explains a file that a run would have copied, if only its folder was known to be in place.
+fn trace_folder(history: History, file: File, stay: Stay) -> Evidence {
+  if moved_folder(history, file, none) is some(evidence) { return evidence }
+  folders = later_folders(history, file)
+  folder = folders.first_where(path => history.folders[path].there_by >= stay.there_by)
+    else return :slow_disk_clock
+  was_elsewhere = stay.origin is :appeared(after) and file.changed < after
+  if was_elsewhere { :folder_brought_in(folder) } else { :folder_unseen(folder, stay.there_by) }
+}
+
+// `lag` is set if a slow clock seems to have dated the file.
+fn explain(
+  backup: Backup,
+  history: History,
+  file: File,
+  holding: Holding,
+  lag: Duration?,
+) -> Evidence {
+  stay = latest_stay(history, file.path)
+  if holding is :lookalike { return :touched(stay.there_by) }
+  if stay.origin is :moved(from) {
+    return moved_folder(history, file, from) else :file_moved(from)
+  }
+
+  modified = file.version.modified
+  if backup.copied_between(file.path, modified, file.changed, stay.last_seen) {
+    return trace_folder(history, file, stay)
+  }
+
+  if clocks.was_never_set(modified) { return :unset_clock }
+  if lag is some(behind) { :slow_clock(behind) } else { :arrived_old(stay.first_changed) }
+}
+
+fn arrival_of(history: History, file: File) -> clocks.Arrival {
+  at = latest_stay(history, file.path).first_changed
+  clocks.Arrival { path: file.path, at, lag: at - file.version.modified }
+}
+
+// `files` are those of the latest survey in the history, which finished at `now`.
+pub fn assess(backup: Backup, history: History, files: [File], now: Moment) -> Findings {
+  lags = clocks.find_slow(files.map(file => arrival_of(history, file)))
+  var at_risk = List<Risk>()
+  for file in files {
+    holding = restore.holding(backup, file.path, stays_at(history, file.path))
+    if holding is :current { continue }
+    evidence = explain(backup, history, file, holding, lags.get(file.path))
+    at_risk.push(Risk { file, holding, evidence })
+  }
+
+  Findings { at_risk, future: files.filter(file => file.version.modified > now) }
+}

@@ -1,0 +1,77 @@
+import ./site { Site }
+
+fn survey_and_assess(edit site: Site) -> Findings {
+  found = site.survey()
+  assess(site.backup(), site.history, found.files, found.finished)
+}
+
+fn traced(edit site: Site) -> List<(Text, Evidence)> {
+  survey_and_assess(edit site).at_risk.map(risk => (risk.file.path, risk.evidence))
+}
+
+test "a move is traced to the outermost folder that explains it, or else to the file" {
+  var site = Site(["./a/b/x", "./a/b/y"])
+  site.tree.move("./a/b/y", "./a/b/z")
+  site.tree.write("./a/b/never-surveyed")
+  site.run_incremental()
+  site.tree.move("./a/", "./c/")
+  expect traced(edit site) == [
+    ("./c/b/never-surveyed", :folder_moved("./a/", "./c/")),
+    ("./c/b/x", :folder_moved("./a/", "./c/")),
+    ("./c/b/z", :file_moved("./a/b/y")),
+  ]
+}
+
+test "a file or a folder that comes from outside has an old date" {
+  var site = Site([])
+  site.tree.write("outside/lot/x")
+  site.run_incremental()
+  _ = site.survey()
+  site.tree.move("outside/lot/", "./lot/")
+  site.tree.write("./y", age: 900h)
+  copied_in = site.tree.now
+  expect traced(edit site)
+    == [("./lot/x", :folder_brought_in("./lot/")), ("./y", :arrived_old(copied_in))]
+}
+
+test "a slightly slow bench loses only what it writes just after a run" {
+  var site = Site([])
+  for name in ["x", "y", "z"] {
+    site.tree.write("./bench/{name}", age: 10m)
+    site.tree.now += 1h
+  }
+
+  expect traced(edit site) == [("./bench/x", :slow_clock(10m))]
+}
+
+test "a clock that was never set, and a file server's slow clock, are bad clocks" {
+  var site = Site([])
+  site.tree.write_dated("./x", Moment.epoch() + 5m)
+  _ = site.survey()
+  site.run_incremental()
+  site.tree.now -= 3m + 30s
+  site.tree.write("./y")
+  site.tree.now += 3m + 30s
+  expect traced(edit site) == [("./x", :unset_clock), ("./y", :slow_disk_clock)]
+}
+
+test "a folder that may have been renamed unseen is unconfirmed" {
+  var site = Site([])
+  site.tree.write("./draft/x")
+  site.run_incremental()
+  site.tree.move("./draft/", "./final/")
+  renamed = site.tree.now
+  expect traced(edit site) == [("./final/x", :folder_unseen("./final/", renamed))]
+}
+
+test "a file that's dated in the future is listed apart until its date has passed" {
+  var site = Site([])
+  site.tree.write("./x", age: -48h)
+  site.run_incremental()
+  found = survey_and_assess(edit site)
+  expect found.future.map(file => file.path) == ["./x"] and found.at_risk.is_empty()
+
+  site.tree.now += 48h
+  site.run_incremental()
+  expect survey_and_assess(edit site) == Findings { at_risk: [], future: [] }
+}
