@@ -19,7 +19,7 @@ pub data File {
 }
 
 // Inode numbers are reused, so a folder is known by its birth time too, where the disk has one.
-pub type FolderId = born(inode: Int, nanos: Int) | on_device(inode: Int, device: Int)
+pub data FolderId { inode: Int, born_nanos: Int? }
 
 pub data Folder {
   path: Text,
@@ -49,11 +49,8 @@ fn error_at(entry: WalkEntry, reason: system.FsError) -> io.Error {
 }
 
 fn folder_id(opened: system.OpenFile, metadata: Metadata) -> FolderId {
-  if FileInfo.id_of(opened) is :ok(identity) and identity.created is some(nanos) {
-    return :born(metadata.inode, nanos)
-  }
-
-  :on_device(metadata.inode, metadata.device)
+  born_nanos = if FileInfo.id_of(opened) is :ok(identity) { identity.created } else { none }
+  FolderId { inode: metadata.inode, born_nanos }
 }
 
 fn examine_folder(entry: WalkEntry) -> Folder {

@@ -1,7 +1,7 @@
 // A small imitation of a Linux file system for the tests. It stamps files and folders as the kernel
 // does, and reuses inode numbers. Each action takes a minute, and one that can't be done does
 // nothing.
-import ./survey { File, Folder, Survey, Unread, Version }
+import ./survey { File, Folder, FolderId, Survey, Unread, Version }
 import ./tree_paths { parent, top }
 
 pub data Node {
@@ -91,7 +91,8 @@ pub fn World.survey(edit self, locked: Str? = none) -> Survey {
     if locked is some(folder) and path.starts_with(folder) { continue }
     if path.ends_with("/") {
       named_by = @nodes.get(parent(path)).map(above => min(above.changed, node.changed))
-      found.folders.push(Folder { path, id: :born(node.inode, node.born.micros()), named_by })
+      id = FolderId { inode: node.inode, born_nanos: node.born.micros() * 1000 }
+      found.folders.push(Folder { path, id, named_by })
     } else {
       version = Version { inode: node.inode, size: 1000, modified: node.modified }
       found.files.push(File { path, version, changed: node.changed })
