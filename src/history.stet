@@ -1,6 +1,6 @@
 // All the surveys so far, folded into what each path has held and when. It records only what was
 // seen, and not what was copied, so a run can be logged late or corrected.
-import ./survey { File, Folder, FolderId, Survey, Version }
+import ./survey { File, Folder, FolderId, FolderStamps, Survey, Version }
 import ./tree_paths
 
 // How a file or a folder came to its path.
@@ -20,7 +20,7 @@ pub data Stay {
   gone_by: Moment? = none,
 }
 
-pub data FolderStay { id: FolderId, origin: Origin, there_by: Moment }
+pub data FolderStay { id: FolderId, stamps: FolderStamps, origin: Origin, there_by: Moment }
 
 pub data History {
   root: Text,
@@ -74,35 +74,40 @@ pub fn History.folder_of(self, path: Str) -> read FolderStay {
   @folders.get(tree_paths.parent(path)) else panic("a folder is surveyed before its contents")
 }
 
-// A folder that two surveys in a row find at one path is taken to have stayed there in between.
-// Its stamps can't confirm that, since every new file moves them on.
+// Whether the folder has stayed at its path since the survey that started at `last_looked`. One
+// that was renamed away and back is stamped, as its parent is, and yet isn't modified. If its
+// entries have changed too, that can't be told from ordinary work, and it's taken to have stayed.
+fn FolderStay.goes_on(self, folder: Folder, last_looked: Moment?) -> Bool {
+  is_only_stamped = folder.stamps.modified == @stamps.modified and folder.stamps != @stamps
+  may_be_renamed = (folder.named_by else long_ago) > (last_looked else long_ago)
+  folder.id == @id and not (is_only_stamped and may_be_renamed)
+}
+
 fn History.folder_stay(
   self,
   folder: Folder,
   old_paths: Map<FolderId, Text>,
   found_by: Moment,
 ) -> FolderStay {
-  is_top = folder.path == tree_paths.top
+  Folder { path, id, stamps, named_by } = folder
+  is_top = path == tree_paths.top
   if is_top and @surveyed is none {
-    return FolderStay { id: folder.id, origin: :unknown, there_by: long_ago }
+    return FolderStay { id, stamps, origin: :unknown, there_by: long_ago }
   }
 
-  parent_there_by = if is_top { long_ago } else { @folder_of(folder.path).there_by }
-  if @folders.get(folder.path) is some(stay)
-      and stay.id == folder.id
-      and parent_there_by <= stay.there_by {
-    return stay
+  parent_there_by = if is_top { long_ago } else { @folder_of(path).there_by }
+  last_looked = @last_looked(path)
+  if @folders.get(path) is some(stay) and stay.goes_on(folder, last_looked) {
+    return FolderStay { ..stay, stamps, there_by: max(stay.there_by, parent_there_by) }
   }
 
-  absent_at = @last_looked(folder.path)
-  origin: Origin = if old_paths.get(folder.id) is some(from) and from != folder.path {
-    :moved(from)
-  } else {
-    origin_of(absent_at)
+  origin: Origin = match old_paths.get(id) {
+    some(from) if from != path => :moved(from)
+    else => origin_of(last_looked)
   }
 
-  there_by = latest_arrival(folder.named_by else found_by, parent_there_by, absent_at, found_by)
-  FolderStay { id: folder.id, origin, there_by }
+  there_by = latest_arrival(named_by else found_by, parent_there_by, last_looked, found_by)
+  FolderStay { id, stamps, origin, there_by }
 }
 
 fn History.add_folders(edit self, survey: Survey, unread: Set<Text>) {

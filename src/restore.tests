@@ -47,7 +47,7 @@ test "a rewrite that keeps the size and the date isn't passed as safe" {
   expect held(edit site, "./x") == :lookalike
 }
 
-test "undoing a rename makes the old copy good again, unless a full run has replaced it" {
+test "after a rename is undone the old copy is in doubt, or gone if there was a full run" {
   var site = Site(["./a/x"])
   _ = site.survey()
   site.tree.move("./a/", "./b/")
@@ -55,5 +55,17 @@ test "undoing a rename makes the old copy good again, unless a full run has repl
   has_full_run = each(false, true)
   if has_full_run { site.run_full() } else { site.run_incremental() }
   site.tree.move("./b/", "./a/")
-  expect held(edit site, "./a/x") == if has_full_run { :nothing } else { :current }
+  expect held(edit site, "./a/x") == if has_full_run { :nothing } else { :lookalike }
+}
+
+test "a file that comes back isn't safe, since an unseen one may have been copied over it" {
+  var site = Site(["./a/x"])
+  _ = site.survey()
+  site.tree.move("./a/", "./b/")
+  if each(false, true) { _ = site.survey() }
+  site.tree.write("./a/x")
+  site.run_incremental()
+  site.tree.move("./b/", "./a/")
+  expect site.truly_missed() == ["./a/x"]
+  expect held(edit site, "./a/x") == :lookalike
 }

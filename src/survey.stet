@@ -21,9 +21,13 @@ pub data File {
 // Inode numbers are reused, so a folder is known by its birth time too, where the disk has one.
 pub data FolderId { inode: Int, born_nanos: Int? }
 
+// A new or removed entry moves both of these on, and a rename or a chmod only `changed`.
+pub data FolderStamps { modified: Moment, changed: Moment }
+
 pub data Folder {
   path: Text,
   id: FolderId,
+  stamps: FolderStamps,
   // It has had its name in its parent since this time or earlier. A mount point has none, since
   // mounting leaves no stamp.
   named_by: Moment?,
@@ -53,6 +57,20 @@ fn folder_id(opened: system.OpenFile, metadata: Metadata) -> FolderId {
   FolderId { inode: metadata.inode, born_nanos }
 }
 
+fn folder_stamps(metadata: Metadata) -> FolderStamps {
+  FolderStamps { modified: metadata.modified.moment(), changed: metadata.changed.moment() }
+}
+
+fn examine_top(top: io.Folder) -> Folder {
+  own = file_details.metadata_of(top)
+  Folder {
+    path: tree_paths.top,
+    id: folder_id(top.handle, own),
+    stamps: folder_stamps(own),
+    named_by: none,
+  }
+}
+
 fn examine_folder(entry: WalkEntry) -> Folder {
   opened = file_trees.open_entry(entry) else fail error_at(entry, :changed)
   own = file_details.metadata_of(opened)
@@ -68,6 +86,7 @@ fn examine_folder(entry: WalkEntry) -> Folder {
   Folder {
     path: "{path_of(entry)}/",
     id: folder_id(opened.handle, own),
+    stamps: folder_stamps(own),
     named_by: if own.device == parent.device { stamp } else { none },
   }
 }
@@ -101,9 +120,7 @@ fn Survey.add(edit self, entry: WalkEntry) {
 pub fn walk(root: Path) -> Survey {
   started = Clock.now()
   top = io.Folder.open_to_read(root)
-  id = folder_id(top.handle, file_details.metadata_of(top))
-  var survey = Survey { started, finished: started }
-  survey.folders.push(Folder { path: tree_paths.top, id, named_by: none })
+  var survey = Survey { started, finished: started, folders: [examine_top(top)] }
   file_trees.walk_in(top, entry => {
     survey.add(entry) catch e {
       survey.unread.push(Unread { path: path_of(entry), reason: "{e.reason}" })

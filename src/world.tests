@@ -1,7 +1,7 @@
 // A small imitation of a Linux file system for the tests. It stamps files and folders as the kernel
 // does, and reuses inode numbers. Each action takes a minute, and one that can't be done does
 // nothing.
-import ./survey { File, Folder, FolderId, Survey, Unread, Version }
+import ./survey { File, Folder, FolderId, FolderStamps, Survey, Unread, Version }
 import ./tree_paths { parent, top }
 
 pub data Node {
@@ -29,11 +29,15 @@ fn World.stamp(edit self, path: Str) {
   if edit @nodes.get(path) is some(node) { node.changed = @now }
 }
 
+fn World.modify_parent(edit self, path: Str) {
+  if edit @nodes.get(parent(path)) is some(node) { (node.modified, node.changed) = (@now, @now) }
+}
+
 // Creates a file or a folder, and the folders above it, unless it's there.
 fn World.make(edit self, path: Str) {
   if path.is_empty() or @nodes.has(path) { return }
   @make(parent(path))
-  @stamp(parent(path))
+  @modify_parent(path)
   var inode = 1
   while @nodes.any((_, node) => node.inode == inode) { inode += 1 }
   @nodes[path] = Node { inode, born: @now, modified: @now, changed: @now, written: @now }
@@ -61,7 +65,7 @@ fn is_at_or_below(path: Str, place: Str) -> Bool {
 pub fn World.remove(edit self, place: Str) {
   _ = @tick()
   @nodes.retain((path, _) => not is_at_or_below(path, place))
-  @stamp(parent(place))
+  @modify_parent(place)
 }
 
 // Moves a file or a folder, in place of whatever is at `to`.
@@ -73,7 +77,7 @@ pub fn World.move(edit self, from: Str, to: Str) {
   @make(parent(to))
   for entry in moved { @nodes["{to}{entry.key[from.size..]}"] = entry.value }
   @stamp(to)
-  @stamp(parent(to))
+  @modify_parent(to)
 }
 
 // `locked` is a folder that the survey can't read. Paths that don't begin with ./ are outside the
@@ -92,7 +96,8 @@ pub fn World.survey(edit self, locked: Str? = none) -> Survey {
     if path.ends_with("/") {
       named_by = @nodes.get(parent(path)).map(above => min(above.changed, node.changed))
       id = FolderId { inode: node.inode, born_nanos: node.born.micros() * 1000 }
-      found.folders.push(Folder { path, id, named_by })
+      stamps = FolderStamps { modified: node.modified, changed: node.changed }
+      found.folders.push(Folder { path, id, stamps, named_by })
     } else {
       version = Version { inode: node.inode, size: 1000, modified: node.modified }
       found.files.push(File { path, version, changed: node.changed })

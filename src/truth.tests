@@ -1,0 +1,86 @@
+// Plays generated histories against a backup that really copies, and compares the findings with
+// what its restore would get wrong.
+import random
+import ./findings { Risk }
+import ./site { Site }
+import ./world { World }
+
+const folders: List<Text> = ["./a/", "./ab/", "./a/c/", "./ab/c/", "outside/a/"]
+const ages: List<Duration> = [0s, 0s, 3m, 900h, -5m]
+
+fn any_folder(edit rng: random.Rng) -> Text { folders[rng.below(folders.size)] }
+
+fn any_file(edit rng: random.Rng) -> Text { "{any_folder(edit rng)}{rng.below(2)}" }
+
+// Whether the move takes a folder back to the path where the latest survey saw it.
+fn is_return(site: Site, from: Str, to: Str) -> Bool {
+  site.tree.nodes.any((path, node) => {
+    below = path.strip_prefix(from) else return false
+    site.history.folders.get("{to}{below}")?.id.inode == node.inode
+  })
+}
+
+// If `is_watched`, there's a survey just before each run.
+fn act(edit site: Site, edit rng: random.Rng, is_watched: Bool) {
+  (file, folder) = (any_file(edit rng), any_folder(edit rng))
+  match rng.below(16) {
+    0..=4 => site.tree.write(file, age: ages[rng.below(ages.size)])
+    5 => if site.tree.nodes.get(file) is some(node) { site.tree.write_dated(file, node.modified) }
+    6 => site.tree.chmod(if rng.below(2) == 0 { file } else { folder })
+    7 => site.tree.remove(if rng.below(2) == 0 { file } else { folder })
+    8 => site.tree.move(file, any_file(edit rng))
+    9..=10 => {
+      to = any_folder(edit rng)
+
+      // A busy folder that leaves and returns between two surveys leaves no trace of it.
+      if not is_watched and is_return(site, folder, to) { _ = site.survey() }
+      site.tree.move(folder, to)
+    }
+    11 => _ = site.survey(locked: if rng.below(4) == 0 { folder } else { none })
+    else => {
+      if is_watched { _ = site.survey() }
+      match rng.below(5) {
+        0 => site.run_full()
+        1 => site.recopy(folder)
+        else => site.run_incremental()
+      }
+    }
+  }
+}
+
+// Surveys a copy of the site, so that checking adds nothing to what the program knows.
+fn risks_of(take site: Site) -> List<Risk> {
+  found = site.survey()
+  site.history.forget_before(site.backup().full_run)
+  findings.assess(site.backup(), site.history, found.files, found.finished).at_risk
+}
+
+// Calls `check` after each step. The tree has a past from before the first survey.
+fn play(seed: u32, is_watched: Bool, check: fn(Site)) {
+  var rng = random.new(seed), site = Site { tree: World() }
+  for _ in 0..4 { site.tree.write(any_file(edit rng)) }
+  if is_watched { _ = site.survey() }
+  site.run_full()
+  for _ in 0..40 {
+    act(edit site, edit rng, is_watched)
+    check(site)
+  }
+}
+
+test "every file that a restore would get wrong is found, however seldom surveys run" (seed: u32) {
+  play(seed, is_watched: false, site => {
+    found = risks_of(site).map(risk => risk.file.path)
+    for path in site.truly_missed() { expect found.has(path) }
+  })
+}
+
+test "with a survey before each run, what's called missing or outdated really is" (seed: u32) {
+  play(seed, is_watched: true, site => {
+    (risks, missed) = (risks_of(site), site.truly_missed())
+    for path in missed { expect risks.any(risk => risk.file.path == path) }
+    for risk in risks {
+      expect (risk.holding is :nothing) == not site.copies.has(risk.file.path)
+      expect risk.holding is :lookalike or missed.has(risk.file.path)
+    }
+  })
+}
