@@ -9,6 +9,16 @@ pub fn parent(path: Str) -> Str {
   path[..slash + 1]
 }
 
+// Returns the folders that a file is in, from the top down.
+pub fn folders_above(file: Str) -> List<Str> {
+  var folders = List<Str>()
+  for index, byte in file.bytes {
+    if byte == '/' { folders.push(file[..index + 1]) }
+  }
+
+  folders
+}
+
 // Reads a folder as a person would write it, such as "a/b", "./a/b/" or ".". Returns none if it's
 // empty or absolute, or has a "..".
 pub fn parse_folder(text: Str) -> Text? {
@@ -26,6 +36,7 @@ expect parent("./a/b/c") == "./a/b/"
 expect parent("./a/b/") == "./a/"
 expect parent("./a") == top
 expect parent(top) == ""
+expect folders_above("./a/b/c") == ["./", "./a/", "./a/b/"]
 
 test "a folder may be spelled in several ways, but can't leave the tree" {
   expect parse_folder(each("a/b c", "./a/b c/", "a//./b c")) == "./a/b c/"
