@@ -1,5 +1,6 @@
 // All the surveys so far, folded into what each path has held and when. It records only what was
 // seen, and not what was copied, so a run can be logged late or corrected.
+import bytes { Bytes }
 import ./survey { File, Folder, FolderId, FolderStamps, Survey, Version }
 import ./tree_paths
 
@@ -29,6 +30,8 @@ pub data History {
   folders: Map<Text, FolderStay> = Map(),
   files: Map<Text, List<Stay>> = Map(),  // oldest first
 }
+
+pub History is Bytes { is_saved = true }
 
 pub data ClockWentBack { from: Moment }
 
