@@ -21,7 +21,13 @@ pub data Stay {
   gone_by: Moment? = none,
 }
 
-pub data FolderStay { id: FolderId, stamps: FolderStamps, origin: Origin, there_by: Moment }
+pub data FolderStay {
+  id: FolderId,
+  stamps: FolderStamps,
+  origin: Origin,
+  there_by: Moment,
+  gone_by: Moment? = none,
+}
 
 pub data History {
   root: Text,
@@ -83,7 +89,7 @@ pub fn History.folder_of(self, path: Str) -> read FolderStay {
 fn FolderStay.goes_on(self, folder: Folder, last_looked: Moment?) -> Bool {
   is_only_stamped = folder.stamps.modified == @stamps.modified and folder.stamps != @stamps
   may_be_renamed = (folder.named_by else long_ago) > (last_looked else long_ago)
-  folder.id == @id and not (is_only_stamped and may_be_renamed)
+  @gone_by is none and folder.id == @id and not (is_only_stamped and may_be_renamed)
 }
 
 fn History.folder_stay(
@@ -119,17 +125,20 @@ fn History.add_folders(edit self, survey: Survey, unread: Set<Text>) {
     @folders[folder.path] = @folder_stay(folder, old_paths, survey.finished)
   }
 
-  found = Set.of(survey.folders.map(folder => folder.path))
-  @folders.retain((path, _) => found.has(path) or is_hidden(path, unread))
+  // A folder that has vanished is remembered until it turns up somewhere else.
+  paths = Set.of(survey.folders.map(folder => folder.path))
+  ids = Set.of(survey.folders.map(folder => folder.id))
+  @folders.retain((path, stay) => paths.has(path) or not ids.has(stay.id))
+  for path, edit stay in @folders {
+    if stay.gone_by is none and not paths.has(path) and not is_hidden(path, unread) {
+      stay.gone_by = survey.finished
+    }
+  }
 }
 
-// A file that has left this path since the previous survey.
-data Departure { path: Text, first_changed: Moment }
-
-// Ends the stays of the files that are no longer at their paths, and returns them by version.
-fn History.end_stays(edit self, survey: Survey, unread: Set<Text>) -> Map<Version, Departure> {
+// Ends the stays of the files that are no longer at their paths.
+fn History.end_stays(edit self, survey: Survey, unread: Set<Text>) {
   found = Map.of(survey.files, file => (file.path, file.version))
-  var departures = Map<Version, Departure>()
   for path, edit stays in @files {
     edit stay = stays.last() else continue
     is_gone = if found.get(path) is some(version) {
@@ -138,10 +147,20 @@ fn History.end_stays(edit self, survey: Survey, unread: Set<Text>) -> Map<Versio
       not is_hidden(path, unread)
     }
 
-    if is_gone and stay.gone_by is none {
-      stay.gone_by = survey.finished
-      departures[stay.version] = Departure { path, first_changed: stay.first_changed }
-    }
+    if is_gone and stay.gone_by is none { stay.gone_by = survey.finished }
+  }
+}
+
+// Where a file was last seen, before it left that path.
+data Departure { path: Text, last_seen: Moment, first_changed: Moment }
+
+fn History.departures(self) -> Map<Version, Departure> {
+  var departures = Map<Version, Departure>()
+  for path, stays in @files {
+    Stay { version, last_seen, first_changed, gone_by, .. } = stays.last() else continue
+    if gone_by is none { continue }
+    if departures.get(version) is some(other) and other.last_seen > last_seen { continue }
+    departures[version] = Departure { path, last_seen, first_changed }
   }
 
   departures
@@ -156,7 +175,11 @@ fn History.new_stay(self, file: File, departures: Map<Version, Departure>, surve
     version: file.version,
     changed: file.changed,
     first_changed: departure?.first_changed else file.changed,
-    origin: if departure is some(left) { :moved(left.path) } else { origin_of(absent_at) },
+    origin: if departure is some(left) and left.path != file.path {
+      :moved(left.path)
+    } else {
+      origin_of(absent_at)
+    },
     there_by: latest_arrival(
       file.changed,
       @folder_of(file.path).there_by,
@@ -193,7 +216,8 @@ pub fn History.add(edit self, survey: Survey) {
 
   unread = Set.of(survey.unread.map(entry => entry.path))
   @add_folders(survey, unread)
-  departures = @end_stays(survey, unread)
+  @end_stays(survey, unread)
+  departures = @departures()
   for file in survey.files {
     new = @new_stay(file, departures, survey)
     folder_there_by = @folder_of(file.path).there_by
@@ -211,4 +235,5 @@ pub fn History.forget_before(edit self, full_run: Moment) {
   }
 
   @files.retain((_, stays) => not stays.is_empty())
+  @folders.retain((_, stay) => (stay.gone_by else full_run) >= full_run)
 }
