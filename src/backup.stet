@@ -19,16 +19,44 @@ pub type Backup {
   pub readonly runs: List<Run>,   // that run and those since, in order
   pub readonly cutoff: Moment,    // tonight's run copies what's dated after this
 }
+  claim every j in 0..@runs.size {
+    every i in 0..j { @runs[i].started <= @runs[j].started }
+  }
 
 pub data NoFullRun {}
 
 // The log may be in any order.
 pub fn Backup.new(log: [Entry]) -> Backup {
+  claim fails == not log.any(entry => entry.kind is :full)
+
+  // No run is overlooked, which would make tonight's seem to reach further back than it does.
+  claim if succeeds {
+    every entry in log {
+      if entry.kind is not :recopy(_) { entry.started <= result.cutoff }
+    }
+  }
+
+  // Nothing counts that a later full run has replaced.
+  claim if succeeds {
+    every entry in log {
+      if entry.kind is :full { result.runs.all(run => run.started >= entry.started) }
+    }
+  }
+
   full_run = log.filter(entry => entry.kind is :full).map(entry => entry.started).max()
     else fail NoFullRun {}
 
+  ordered = log.filter(entry => entry.started >= full_run).sorted_by(entry => entry.started)
+  prove every entry in log { entry.started < full_run or ordered.has(entry) }
+
   var runs = List<Run>(), cutoff = full_run
-  for entry in log.filter(entry => entry.started >= full_run).sorted_by(entry => entry.started) {
+  for index, entry in ordered {
+    invariant runs.size == index and every i in 0..index { runs[i].started == ordered[i].started }
+    invariant full_run <= cutoff and every i in index..ordered.size { cutoff <= ordered[i].started }
+    invariant every i in 0..index {
+      ordered[i].kind is :recopy(_) or ordered[i].started <= cutoff
+    }
+
     scope: Scope = match entry.kind {
       :full => :everything
       :incremental => :modified_after(cutoff)
@@ -52,6 +80,8 @@ pub fn Backup.copied_between(
   from: Moment,
   until: Moment,
 ) -> Bool {
+  claim result == @runs.any(run => from < run.started <= until and run.selects(path, modified))
+
   first = @runs.partition_point(run => run.started <= from)
   for index in first..@runs.size {
     run = @runs[index]

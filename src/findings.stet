@@ -106,8 +106,21 @@ fn arrival_of(history: History, file: File) -> clocks.Arrival {
   clocks.Arrival { path: file.path, at, lag: at - file.version.modified }
 }
 
+spec fn is_safe(backup: Backup, history: History, file: File) -> Bool {
+  history.files.get(file.path) is some(stays)
+    and stays.last() is some(stay)
+    and restore.has_copy(backup, file.path, stay)
+}
+
 // `files` are those of the latest survey in the history, which finished at `now`.
 pub fn assess(backup: Backup, history: History, files: [File], now: Moment) -> Findings {
+  claim every file in files {
+    is_safe(backup, history, file) or result.at_risk.any(risk => risk.file == file)
+  }
+
+  claim every risk in result.at_risk { not is_safe(backup, history, risk.file) }
+  claim every file in files { result.future.has(file) == (file.version.modified > now) }
+
   lags = clocks.find_slow(files.map(file => arrival_of(history, file)))
   var at_risk = List<Risk>()
   for file in files {

@@ -52,6 +52,12 @@ fn latest_arrival(
   absent_at: Moment?,
   found_by: Moment,
 ) -> Moment {
+  // Nothing is placed at a path before its stamp or its folder, unless it had been found by then.
+  claim result == found_by or (result >= stamp and result >= folder_there_by)
+
+  // Nor is it placed there before a survey that didn't find it.
+  claim if absent_at is some(absent) and absent <= found_by { result >= absent }
+
   stamped = max(stamp, folder_there_by)
 
   // Stamps from before a survey that didn't find it show nothing, as after a disk is mounted.
@@ -192,6 +198,12 @@ fn History.new_stay(self, file: File, departures: Map<Version, Departure>, surve
 
 // Extends a path's last stay if nothing has disturbed it, and otherwise begins the new one.
 fn extend_or_begin(edit stays: List<Stay>, take new: Stay, folder_there_by: Moment) {
+  // Whatever the path held before, the file can't inherit a time from before its folder came.
+  claim stays.last() is some(last) and last.there_by >= min(folder_there_by, old new.there_by)
+  claim stays.last() is some(last)
+    and last.version == old new.version
+    and last.changed == old new.changed
+
   if edit stays.last() is some(stay) and stay.gone_by is none and stay.version == new.version {
     if stay.changed == new.changed and folder_there_by <= stay.there_by {
       stay.last_seen = new.last_seen

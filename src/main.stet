@@ -37,6 +37,9 @@ data HistoryInTree {}
 // Surveys the tree, and adds that to the saved history. Other surveys wait meanwhile, so that they
 // go into the history in order.
 fn record_survey(tree: Path, folder: Path, full_run: Moment) -> (Survey, History) {
+  // A history that can't be read is never saved over.
+  claim before history_file.save(_, _) { history_file.load returned _ }
+
   root = io.real_path(tree)
   if io.is_within(folder, tree) { fail HistoryInTree {} }
   io.make_folders(folder)

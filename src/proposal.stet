@@ -90,10 +90,14 @@ fn best_splits(folders: [Folder], at_risk: [Text], limit: Limit) -> Set<Text> {
 
 // Returns the outermost folder above the file that isn't split, or else the file's own.
 fn covering_folder(path: Str, splits: Set<Text>) -> Text {
+  claim path.starts_with(result)
+
   tree_paths.folders_above(path).first_where(folder => not splits.has(folder)) else parent(path)
 }
 
 fn cover(at_risk: [Text], splits: Set<Text>) -> Set<Text> {
+  claim every path in at_risk { result.any(folder => path.starts_with(folder)) }
+
   var chosen = Set<Text>()
   for path in at_risk { chosen.add(covering_folder(path, splits)) }
   chosen
@@ -101,6 +105,8 @@ fn cover(at_risk: [Text], splits: Set<Text>) -> Set<Text> {
 
 // `at_risk` are paths of some of `files`.
 pub fn propose(files: [File], at_risk: [Text], limit: Limit) -> List<Folder> {
+  claim every path in at_risk { result.any(folder => path.starts_with(folder.path)) }
+
   folders = measure(files, at_risk)
   chosen = cover(at_risk, best_splits(folders.values(), at_risk, limit))
   chosen.map(path => Folder { ..folders[path], path })

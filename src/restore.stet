@@ -8,6 +8,17 @@ pub type Holding =
   | earlier(modified: Moment)  // at best, another version
   | nothing
 
+// Tonight's run will copy the file, or one did while it's known to have been at this path.
+pub spec fn has_copy(backup: Backup, path: Str, stay: Stay) -> Bool {
+  stay.version.modified > backup.cutoff or any run in backup.runs {
+    stay.there_by < run.started <= stay.last_seen and match run.scope {
+      :everything => true
+      :modified_after(cutoff) => cutoff < stay.version.modified
+      :folder(folder) => path.starts_with(folder)
+    }
+  }
+}
+
 // Only a copy from this stay counts. If the file has been away and come back, another that no
 // survey saw may have been copied over it meanwhile.
 fn is_protected(backup: Backup, path: Str, stay: Stay) -> Bool {
@@ -25,6 +36,7 @@ fn was_probably_copied(backup: Backup, path: Str, stay: Stay) -> Bool {
 // `stays` are the path's, oldest first, and the last is the file that's there now.
 pub fn holding(backup: Backup, path: Str, stays: [Stay]) -> Holding {
   require stays.size > 0
+  claim (result is :current) == has_copy(backup, path, stays[stays.size - 1])
 
   now = stays[stays.size - 1]
   if is_protected(backup, path, now) { return :current }

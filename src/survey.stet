@@ -117,7 +117,7 @@ fn Survey.add(edit self, entry: WalkEntry) {
 }
 
 // Fails if the top can't be read. What can't be read below it goes in `unread`.
-pub fn walk(root: Path) -> Survey {
+pub fn walk(root: Path) -> Survey uses files.read, Clock {
   started = Clock.now()
   top = io.Folder.open_to_read(root)
   var survey = Survey { started, finished: started, folders: [examine_top(top)] }
