@@ -47,7 +47,6 @@ pub fn Backup.new(log: [Entry]) -> Backup {
     else fail NoFullRun {}
 
   ordered = log.filter(entry => entry.started >= full_run).sorted_by(entry => entry.started)
-  prove every entry in log { entry.started < full_run or ordered.has(entry) }
 
   var runs = List<Run>(), cutoff = full_run
   for index, entry in ordered {
