@@ -1,0 +1,24 @@
+#!/bin/sh
+# Runs the built program, $PROGRAM, on 100,000 files with ten years of nightly runs in the log.
+set -eu
+
+for lot in $(seq 50); do
+  mkdir -p tree/results/lot-$lot
+  (cd tree/results/lot-$lot && touch $(seq 2000))
+done
+
+seq -f '%g days ago' 3650 | date -Is -f - > runs
+echo "$(date -Is -d '3651 days ago') full" >> runs
+sleep 0.05
+echo "$(date -Ins) copied ." >> runs
+"$PROGRAM" tree --runs runs --history history > out
+grep -q ' 0 of 100,000 files' out
+
+# Eleven lots are renamed, which is one too many to propose one by one.
+for lot in $(seq 11); do mv tree/results/lot-$lot tree/results/shipped-$lot; done
+"$PROGRAM" tree --runs runs --history history > out || [ $? = 1 ]
+[ "$(grep -c '^  missing .* became ' out)" = 22000 ]
+tail -n 1 out | grep -qF './results/  (100,000 files'
+
+"$PROGRAM" tree --runs runs --history history --folders-only --max-folders 11 > out || [ $? = 1 ]
+seq -f './results/shipped-%g/' 11 | LC_ALL=C sort | diff - out
