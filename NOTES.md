@@ -19,3 +19,20 @@
 5. What couldn't be read is never passed over in silence.
 6. A survey changes nothing in the tree that it looks at.
 7. Earlier surveys aren't lost to a crash, or to another survey at the same time.
+
+## Other rules
+- A move is one inside the tree. A file or folder that comes from outside counts as an old date, as
+  does a new hard link.
+- A clock is called slow when three or more separate deliveries arrive with the same lag, to within
+  two seconds of the next. Until then its files count as old dates.
+- A date in 1980 or earlier is blamed on a clock that was never set.
+- A file that's dated in the future isn't at risk, and doesn't change the exit code.
+- A symbolic link counts as a file, and isn't followed. Pipes, sockets, devices and empty folders are
+  ignored. Disks that are mounted in the tree are surveyed.
+- Something that's moved during a survey may be absent from it. The next survey finds it.
+- A file at risk directly in the top folder makes the top the only proposal.
+- A folder with a control character in its name is covered by proposing one above it. The report
+  shows such bytes, and backslashes, as `\xNN`.
+- These are refused: a run in the future or without a UTC offset, a history that's damaged or of
+  another tree, and a clock that has gone back since the previous survey.
+- What left the tree before the latest full run is dropped from the history.
