@@ -10,7 +10,7 @@ done
 seq -f '%g days ago' 3650 | date -Is -f - > runs
 echo "$(date -Is -d '3651 days ago') full" >> runs
 sleep 0.05
-echo "$(date -Ins) copied ." >> runs
+date -Ins >> runs
 "$PROGRAM" tree --runs runs --history history > out
 grep -q ' 0 of 100,000 files' out
 
