@@ -8,6 +8,9 @@
   which is the safer answer, and what `find -newer` does.
 - **What does a restore use?** Taken as the latest full run and every run since, with later copies
   replacing earlier ones and nothing deleted. A log with no full run is refused.
+- **Should every busy folder be suspected of having been away during a run?** Here it isn't, since
+  nearly every file would then be in doubt. This is a gap in rule 1, with the others that README.md
+  lists as taken on trust.
 - **How short is a short list?** Ten folders, unless the user gives another number.
 
 ## Rules that must always hold
