@@ -25,9 +25,50 @@ pub type Backup {
 
 pub data NoFullRun {}
 
+// Whether a full or an incremental run started at this time.
+spec fn has_backup_at(log: [Entry], time: Moment) -> Bool {
+  any entry in log { entry.kind is not :recopy(_) and entry.started == time }
+}
+
+// Whether the run copies just what this entry of the log says that it did. An incremental run
+// reaches back to the backup before it, and no further.
+spec fn is_as_logged(run: Run, entry: Entry, log: [Entry]) -> Bool {
+  run.started == entry.started and match entry.kind {
+    :full => run.scope is :everything
+    :recopy(logged) => run.scope is :folder(folder) and folder == logged
+    :incremental => run.scope is :modified_after(cutoff)
+      and cutoff <= run.started
+      and has_backup_at(log, cutoff)
+      and every other in log {
+        other.kind is :recopy(_) or not (cutoff < other.started < run.started)
+      }
+  }
+}
+
 // The log may be in any order.
 pub fn Backup.new(log: [Entry]) -> Backup {
   claim fails == not log.any(entry => entry.kind is :full)
+
+  // No run is made up, or taken to copy more or less than it did.
+  claim if succeeds {
+    every run in result.runs {
+      any entry in log { is_as_logged(run, entry, log) }
+    }
+  }
+
+  // Every run counts, from a logged full one on.
+  claim if succeeds {
+    any entry in log { entry.kind is :full and entry.started == result.full_run }
+  }
+
+  claim if succeeds {
+    every entry in log {
+      entry.started < result.full_run or any run in result.runs { is_as_logged(run, entry, log) }
+    }
+  }
+
+  // Tonight's run reaches back to a backup, and not just to a folder that was copied again.
+  claim if succeeds { has_backup_at(log, result.cutoff) }
 
   // No run is overlooked, which would make tonight's seem to reach further back than it does.
   claim if succeeds {
@@ -39,7 +80,9 @@ pub fn Backup.new(log: [Entry]) -> Backup {
   // Nothing counts that a later full run has replaced.
   claim if succeeds {
     every entry in log {
-      if entry.kind is :full { result.runs.all(run => run.started >= entry.started) }
+      if entry.kind is :full {
+        entry.started <= result.full_run and result.runs.all(run => run.started >= entry.started)
+      }
     }
   }
 
@@ -55,6 +98,9 @@ pub fn Backup.new(log: [Entry]) -> Backup {
     invariant every i in 0..index {
       ordered[i].kind is :recopy(_) or ordered[i].started <= cutoff
     }
+
+    invariant has_backup_at(log, cutoff)
+    invariant every i in 0..index { is_as_logged(runs[i], ordered[i], log) }
 
     scope: Scope = match entry.kind {
       :full => :everything
