@@ -4,7 +4,7 @@
 // takes those of its subfolders that have a file at risk. Whatever is split, the list still covers
 // them all.
 import ./survey { File }
-import ./tree_paths { parent, top }
+import ./tree_paths { FilePath, covers, parent, top }
 
 pub type Limit = Int where it >= 1, "has to be at least 1"
 
@@ -17,7 +17,7 @@ const bytes_per_file = 512
 fn Folder.cost(self) -> i128 { @bytes + i128(@files) * bytes_per_file }
 
 // Returns every folder that has a file at risk somewhere below it, by its path.
-fn measure(files: [File], at_risk: [Text]) -> Map<Text, Folder> {
+fn measure(files: [File], at_risk: [FilePath]) -> Map<Text, Folder> {
   var folders = Map<Text, Folder>()
   for path in at_risk {
     for above in tree_paths.folders_above(path) {
@@ -68,7 +68,7 @@ fn plans_for(folder: Folder, take below: List<Plan>) -> List<Plan> {
   below
 }
 
-fn best_splits(folders: [Folder], at_risk: [Text], limit: Limit) -> Set<Text> {
+fn best_splits(folders: [Folder], at_risk: [FilePath], limit: Limit) -> Set<Text> {
   // The plans for each folder's subfolders so far. A folder that can't be split has none.
   var below = Map<Text, List<Plan>>()
   for path in at_risk { below[parent(path)] = [] }
@@ -89,14 +89,15 @@ fn best_splits(folders: [Folder], at_risk: [Text], limit: Limit) -> Set<Text> {
 }
 
 // Returns the outermost folder above the file that isn't split, or else the file's own.
-fn covering_folder(path: Str, splits: Set<Text>) -> Text {
-  claim path.starts_with(result)
+fn covering_folder(path: FilePath, splits: Set<Text>) -> Text {
+  claim covers(result, path)
 
   tree_paths.folders_above(path).first_where(folder => not splits.has(folder)) else parent(path)
 }
 
-fn cover(at_risk: [Text], splits: Set<Text>) -> Set<Text> {
-  claim every path in at_risk { result.any(folder => path.starts_with(folder)) }
+fn cover(at_risk: [FilePath], splits: Set<Text>) -> Set<Text> {
+  claim every path in at_risk { result.any(folder => covers(folder, path)) }
+  claim every folder in result { at_risk.any(path => covers(folder, path)) }
 
   var chosen = Set<Text>()
   for path in at_risk { chosen.add(covering_folder(path, splits)) }
@@ -104,8 +105,11 @@ fn cover(at_risk: [Text], splits: Set<Text>) -> Set<Text> {
 }
 
 // `at_risk` are paths of some of `files`.
-pub fn propose(files: [File], at_risk: [Text], limit: Limit) -> List<Folder> {
-  claim every path in at_risk { result.any(folder => path.starts_with(folder.path)) }
+pub fn propose(files: [File], at_risk: [FilePath], limit: Limit) -> List<Folder> {
+  claim every path in at_risk { result.any(folder => covers(folder.path, path)) }
+
+  // All that's proposed is a folder, and has a file at risk below it.
+  claim every folder in result { at_risk.any(path => covers(folder.path, path)) }
 
   folders = measure(files, at_risk)
   chosen = cover(at_risk, best_splits(folders.values(), at_risk, limit))

@@ -9,15 +9,15 @@ fn file_at(path: Str, size: Int = 1000) -> File {
   }
 }
 
-fn proposed(at_risk: List<Text>, safe: List<Text>, limit: Limit = 10) -> List<Text> {
+fn proposed(at_risk: List<FilePath>, safe: List<FilePath>, limit: Limit = 10) -> List<Text> {
   propose((at_risk + safe).map(path => file_at(path)), at_risk, limit).map(folder => folder.path)
 }
 
 test "nothing is proposed if nothing is at risk" { expect proposed([], ["./a/x"]).is_empty() }
 
 test "folders are merged only as far as the limit demands" {
-  at_risk: List<Text> = ["./a/1/x", "./a/2/x", "./ab/1/x"]
-  safe: List<Text> = ["./a/3/x", "./c/x"]
+  at_risk: List<FilePath> = ["./a/1/x", "./a/2/x", "./ab/1/x"]
+  safe: List<FilePath> = ["./a/3/x", "./c/x"]
   expect proposed(at_risk, safe, 3) == ["./a/1/", "./a/2/", "./ab/1/"]
   expect proposed(at_risk, safe, 2) == ["./a/", "./ab/1/"]
   expect proposed(at_risk, safe, 1) == ["./"]

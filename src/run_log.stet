@@ -38,6 +38,17 @@ fn parse_entry(line: Str, now: Moment) -> Entry {
 }
 
 pub fn parse(contents: [u8], now: Moment) -> List<Entry> {
+  // No run is in the future, and what's copied again is always a whole folder.
+  claim if succeeds {
+    every entry in result { entry.started <= now }
+  }
+
+  claim if succeeds {
+    every entry in result {
+      if entry.kind is :recopy(folder) { tree_paths.is_folder(folder) }
+    }
+  }
+
   text = system.decode_file_name(contents)  // A folder's name needn't be UTF-8.
   var entries = List<Entry>()
   for index, untrimmed in text.lines() {

@@ -4,7 +4,7 @@ import file_trees { WalkEntry }
 import io
 import system
 import unix { FileInfo, Metadata }
-import ./tree_paths
+import ./tree_paths { FilePath }
 
 // What stays the same when a file is moved. The device is left out, since its number can change at
 // a reboot.
@@ -12,7 +12,7 @@ pub data Version { inode: Int, size: Int, modified: Moment }
 
 // A regular file or a symbolic link.
 pub data File {
-  path: Text,
+  path: FilePath,
   version: Version,
   // The kernel's ctime. Any write, move or change of date sets it, and no program can set it back.
   changed: Moment,

@@ -3,6 +3,15 @@
 
 pub const top = "./"
 
+pub type FilePath = Text where it.starts_with(top) and not it.ends_with("/")
+
+pub spec fn is_folder(path: Str) -> Bool { path.starts_with("./") and path.ends_with("/") }
+
+// Whether copying `folder` takes in `path`. So neither "" nor "./a" covers "./ab/x".
+pub spec fn covers(folder: Str, path: Str) -> Bool {
+  is_folder(folder) and path.starts_with(folder)
+}
+
 // Returns the folder that holds a file or another folder, or "" for the top.
 pub fn parent(path: Str) -> Str {
   slash = path.trim_suffix("/").find_last('/') else return ""
@@ -11,6 +20,8 @@ pub fn parent(path: Str) -> Str {
 
 // Returns the folders that a file is in, from the top down.
 pub fn folders_above(file: Str) -> List<Str> {
+  claim every folder in result { file.starts_with(folder) and folder.ends_with("/") }
+
   var folders = List<Str>()
   for index, byte in file.bytes {
     if byte == '/' { folders.push(file[..index + 1]) }
@@ -22,6 +33,9 @@ pub fn folders_above(file: Str) -> List<Str> {
 // Reads a folder as a person would write it, such as "a/b", "./a/b/" or ".". Returns none if it's
 // empty or absolute, or has a "..".
 pub fn parse_folder(text: Str) -> Text? {
+  // Otherwise logging a copy of ./a would pass ./ab/x as safe.
+  claim if result is some(folder) { is_folder(folder) }
+
   if text.is_empty() or text.starts_with("/") { return none }
   var folder: Text = top
   for name in text.split('/') {
