@@ -121,7 +121,9 @@ fn History.folder_stay(
     else => origin_of(last_looked)
   }
 
-  there_by = latest_arrival(named_by else found_by, parent_there_by, last_looked, found_by)
+  // If the last survey couldn't look here, only the old stay shows that the stamps were too early.
+  arrival = latest_arrival(named_by else found_by, parent_there_by, last_looked, found_by)
+  there_by = max(arrival, @folders.get(path)?.there_by else long_ago)
   FolderStay { id, stamps, origin, there_by }
 }
 

@@ -69,6 +69,21 @@ test "what a survey can't read is neither gone nor known to be absent" {
   expect stay.origin == :unknown and stay.there_by == written
 }
 
+test "stamps that weren't believed still aren't after the folder has been locked and unlocked" {
+  var (tree, history) = surveyed_tree()
+  tree.now -= 24h
+  tree.write("./c/x")
+  tree.now += 24h
+  history.add(tree.survey())
+  found_by = tree.now + 1s
+
+  tree.chmod("./c/")
+  history.add(tree.survey(locked: "./c/"))
+  tree.chmod("./c/")
+  history.add(tree.survey())
+  expect history.folders["./c/"].there_by == found_by
+}
+
 test "only stays that ended before the full run are forgotten" {
   var (tree, history) = surveyed_tree()
   tree.move("./a/b/x", "./x")
