@@ -1,9 +1,9 @@
 // Decides which of a survey's files are at risk, and traces each to its cause.
 import ./backup { Backup }
 import ./clocks
-import ./history { History, Stay }
+import ./history { History, Stay, file_follows }
 import ./restore { Holding }
-import ./survey { File }
+import ./survey { File, Folder, Survey }
 import ./tree_paths
 
 pub table Cause | title: Str {
@@ -110,6 +110,31 @@ spec fn is_safe(backup: Backup, history: History, file: File) -> Bool {
   history.files.get(file.path) is some(stays)
     and stays.last() is some(stay)
     and restore.has_copy(backup, file.path, stay)
+}
+
+// A file under a renamed folder is only safe if tonight's run will copy it, or a run did so at its
+// new path after the rename. What this requires of the history is what `History.add` claims.
+pub proof fn a_renamed_folder_needs_a_later_run(
+  backup: Backup,
+  earlier: History,
+  history: History,
+  survey: Survey,
+  folder: Folder,
+  file: File,
+) {
+  require survey.is_tree() and history.has_survey(survey, earlier)
+  require survey.folders.has(folder)
+    and folder.path != tree_paths.top
+    and earlier.is_newcomer(folder)
+  require survey.files.has(file) and tree_paths.covers(folder.path, file.path)
+  require is_safe(backup, history, file)
+  claim backup.copies_tonight(file.version.modified) or any run in backup.runs {
+    folder.named_by is some(renamed)
+      and run.started > renamed
+      and run.selects(file.path, file.version.modified)
+  }
+
+  file_follows(history, survey, earlier, folder, file)
 }
 
 // `files` are those of the latest survey in the history, which finished at `now`.

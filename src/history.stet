@@ -1,5 +1,7 @@
 // All the surveys so far, folded into what each path has held and when. It records only what was
 // seen, and not what was copied, so a run can be logged late or corrected.
+part history_rules
+
 import bytes { Bytes }
 import ./survey { File, Folder, FolderId, FolderStamps, Survey, Version }
 import ./tree_paths
@@ -67,9 +69,13 @@ fn latest_arrival(
 
 // Whether `path` or a folder above it is among `unread`, whose folders have no slash at the end.
 fn is_hidden(path: Str, unread: Set<Text>) -> Bool {
+  claim if result { is_unread(path, unread) }
+
   if unread.is_empty() { return false }
   var at = path
   while not at.is_empty() {
+    invariant path.starts_with(at) and (at == path or at == "" or at.ends_with("/"))
+
     if unread.has(at.trim_suffix("/")) { return true }
     at = tree_paths.parent(at)
   }
@@ -104,6 +110,12 @@ fn History.folder_stay(
   old_paths: Map<FolderId, Text>,
   found_by: Moment,
 ) -> FolderStay {
+  claim result.id == folder.id and result.stamps == folder.stamps and result.gone_by is none
+  claim result.there_by >= @safe_arrival(folder, found_by)
+  claim folder.path == tree_paths.top
+    or (@folders.get(tree_paths.parent(folder.path)) is some(above)
+      and result.there_by >= min(above.there_by, found_by))
+
   Folder { path, id, stamps, named_by } = folder
   is_top = path == tree_paths.top
   if is_top and @surveyed is none {
@@ -127,13 +139,35 @@ fn History.folder_stay(
   FolderStay { id, stamps, origin, there_by }
 }
 
-fn History.add_folders(edit self, survey: Survey, unread: Set<Text>) {
-  old_paths = Map.of_pairs(@folders.map((path, stay) => (stay.id, path)))
-  for folder in survey.folders {
-    @folders[folder.path] = @folder_stay(folder, old_paths, survey.finished)
+fn History.add_folders(edit self, survey: Survey) {
+  claim if survey.is_tree() {
+    every folder in survey.folders { @has_folder(folder, survey, old self) }
   }
 
-  // A folder that has vanished is remembered until it turns up somewhere else.
+  old_paths = Map.of_pairs(@folders.map((path, stay) => (stay.id, path)))
+  for index, folder in survey.folders {
+    invariant if survey.is_tree() {
+      every later in survey.folders[index..] {
+        @folders.get(later.path) == (old @folders).get(later.path)
+      }
+    }
+
+    invariant if survey.is_tree() {
+      every done in survey.folders[..index] { @has_folder(done, survey, old self) }
+    }
+
+    @folders[folder.path] = @folder_stay(folder, old_paths, survey.finished)
+  }
+}
+
+// A folder that has vanished is remembered until it turns up somewhere else.
+fn History.end_folder_stays(edit self, survey: Survey, unread: Set<Text>) {
+  claim every folder in survey.folders {
+    @folders.get(folder.path) == (old @folders).get(folder.path)
+  }
+
+  claim @has_only_folders_of(survey, unread)
+
   paths = Set.of(survey.folders.map(folder => folder.path))
   ids = Set.of(survey.folders.map(folder => folder.id))
   @folders.retain((path, stay) => paths.has(path) or not ids.has(stay.id))
@@ -146,6 +180,13 @@ fn History.add_folders(edit self, survey: Survey, unread: Set<Text>) {
 
 // Ends the stays of the files that are no longer at their paths.
 fn History.end_stays(edit self, survey: Survey, unread: Set<Text>) {
+  // A stay that hasn't ended is as it was.
+  claim every path: Text {
+    if @last_stay(path) is some(stay) and stay.gone_by is none {
+      (old self).last_stay(path) == stay
+    }
+  }
+
   found = Map.of(survey.files, file => (file.path, file.version))
   for path, edit stays in @files {
     edit stay = stays.last() else continue
@@ -205,6 +246,15 @@ fn extend_or_begin(edit stays: List<Stay>, take new: Stay, folder_there_by: Mome
   claim stays.last() is some(last)
     and last.version == old new.version
     and last.changed == old new.changed
+    and last.last_seen == old new.last_seen
+    and (last.gone_by is none or last.gone_by == old new.gone_by)
+
+  // Nor can it inherit one from a stay that has ended, or from before it was touched.
+  claim stays.last() is some(last)
+    and (last.there_by == old new.there_by
+      or ((old stays).last() is some(was)
+        and was.gone_by is none
+        and Stay { ..was, last_seen: last.last_seen } == last))
 
   if edit stays.last() is some(stay) and stay.gone_by is none and stay.version == new.version {
     if stay.changed == new.changed and folder_there_by <= stay.there_by {
@@ -220,8 +270,44 @@ fn extend_or_begin(edit stays: List<Stay>, take new: Stay, folder_there_by: Mome
   stays.push(new)
 }
 
+fn History.add_files(edit self, survey: Survey) {
+  claim if survey.is_tree() {
+    every file in survey.files { @has_file(file, survey, old self) }
+  }
+
+  departures = @departures()
+  for index, file in survey.files {
+    invariant if survey.is_tree() {
+      every later in survey.files[index..] {
+        @files.get(later.path) == (old @files).get(later.path)
+      }
+    }
+
+    invariant if survey.is_tree() {
+      every done in survey.files[..index] { @has_file(done, survey, old self) }
+    }
+
+    new = @new_stay(file, departures, survey)
+    folder_there_by = @folder_of(file.path).there_by
+    extend_or_begin(edit @files.get_or_insert(file.path, []), new, folder_there_by)
+  }
+}
+
 // Folds in a fresh survey. What it couldn't read is remembered as it was last seen.
 pub fn History.add(edit self, survey: Survey) {
+  claim fails
+    == (survey.finished < survey.started or survey.started < (old @surveyed else long_ago))
+  claim if succeeds { @surveyed == survey.started }
+  claim if succeeds {
+    every path in @unread { survey.unread.any(entry => entry.path == path) }
+  }
+
+  // A folder or a file at a new path gets a new arrival, and nothing arrives before its folder.
+  claim if succeeds and survey.is_tree() { @has_survey(survey, old self) }
+
+  // A folder that has left is marked as gone, so that it's a newcomer if it comes back.
+  claim if succeeds { @has_only_folders_of(survey, @unread) }
+
   if @surveyed is some(previous) and survey.started < previous {
     fail ClockWentBack { from: previous }
   }
@@ -229,21 +315,27 @@ pub fn History.add(edit self, survey: Survey) {
   if survey.finished < survey.started { fail ClockWentBack { from: survey.started } }
 
   unread = Set.of(survey.unread.map(entry => entry.path))
-  @add_folders(survey, unread)
+  @add_folders(survey)
+  @end_folder_stays(survey, unread)
   @end_stays(survey, unread)
-  departures = @departures()
-  for file in survey.files {
-    new = @new_stay(file, departures, survey)
-    folder_there_by = @folder_of(file.path).there_by
-    extend_or_begin(edit @files.get_or_insert(file.path, []), new, folder_there_by)
-  }
-
+  @add_files(survey)
   @surveyed = survey.started
   @unread = unread
 }
 
 // Drops the stays that ended before a full run, since no restore goes back further than that.
 pub fn History.forget_before(edit self, full_run: Moment) {
+  // Nothing that's still in the tree is forgotten.
+  claim every path: Text {
+    if (old self).last_stay(path) is some(stay) and stay.gone_by is none {
+      @last_stay(path) == stay
+    }
+  }
+
+  claim every path, stay in old @folders {
+    if stay.gone_by is none { @folders.get(path) == stay }
+  }
+
   for _, edit stays in @files {
     stays.retain(stay => (stay.gone_by else full_run) >= full_run)
   }

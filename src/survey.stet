@@ -39,9 +39,30 @@ pub data Unread { path: Text, reason: Text }
 pub data Survey {
   started: Moment,
   finished: Moment,
-  folders: List<Folder> = [],  // each comes after its parent
+  folders: List<Folder> = [],
   files: List<File> = [],
   unread: List<Unread> = [],
+}
+
+// Everything is listed once, and so is the folder that it's in. A folder comes after its parent.
+pub spec fn Survey.is_tree(self) -> Bool {
+  is_top_down(@folders) and are_in_folders(@files, @folders)
+}
+
+spec fn is_top_down(folders: [Folder]) -> Bool {
+  every j, folder in folders {
+    tree_paths.is_folder(folder.path)
+      and (every i in 0..j { folders[i].path != folder.path })
+      and (folder.path == tree_paths.top
+        or any i in 0..j { folders[i].path == tree_paths.parent(folder.path) })
+  }
+}
+
+spec fn are_in_folders(files: [File], folders: [Folder]) -> Bool {
+  every j, file in files {
+    (every i in 0..j { files[i].path != file.path })
+      and any folder in folders { folder.path == tree_paths.parent(file.path) }
+  }
 }
 
 fn path_of(entry: WalkEntry) -> Text {
@@ -107,29 +128,61 @@ fn examine_file(entry: WalkEntry) -> File? {
   }
 }
 
-fn Survey.add(edit self, entry: WalkEntry) {
+// What a walk has found so far.
+type Listing {
+  folders: List<Folder>,
+  folder_paths: Set<Text>,
+  files: List<File> = [],
+  file_paths: Set<Text> = Set(),
+}
+  claim is_top_down(@folders) and are_in_folders(@files, @folders)
+  claim every path: Text {
+    @folder_paths.has(path) == @folders.any(folder => folder.path == path)
+  }
+  claim every path: Text {
+    @file_paths.has(path) == @files.any(file => file.path == path)
+  }
+
+// The kernel may give a name twice if it's replaced while its folder is read. The first one counts.
+fn Listing.add(edit self, entry: WalkEntry) {
   match entry.event {
-    :found(:folder) => @folders.push(examine_folder(entry))
-    :found(_) => if examine_file(entry) is some(file) { @files.push(file) }
+    :found(:folder) => @add_folder(examine_folder(entry))
+    :found(_) => if examine_file(entry) is some(file) { @add_file(file) }
     :failed(reason) => fail error_at(entry, reason)
     :leaving(_) => {}
   }
 }
 
+fn Listing.add_folder(edit self, take folder: Folder) {
+  require @folder_paths.has(tree_paths.parent(folder.path))
+  proved require tree_paths.is_folder(folder.path)
+
+  if @folder_paths.add(folder.path) { @folders.push(folder) }
+}
+
+fn Listing.add_file(edit self, take file: File) {
+  require @folder_paths.has(tree_paths.parent(file.path))
+
+  if @file_paths.add(file.path) { @files.push(file) }
+}
+
 // Fails if the top can't be read. What can't be read below it goes in `unread`.
 pub fn walk(root: Path) -> Survey uses files.read, Clock {
+  claim if succeeds { result.is_tree() }
+
   started = Clock.now()
   top = io.Folder.open_to_read(root)
-  var survey = Survey { started, finished: started, folders: [examine_top(top)] }
+  var listing = Listing { folders: [examine_top(top)], folder_paths: Set.of([tree_paths.top]) }
+  var unread = List<Unread>()
   file_trees.walk_in(top, entry => {
-    survey.add(entry) catch e {
-      survey.unread.push(Unread { path: path_of(entry), reason: "{e.reason}" })
+    listing.add(entry) catch e {
+      unread.push(Unread { path: path_of(entry), reason: "{e.reason}" })
       return :skip
     }
 
     :enter
   })
 
-  survey.finished = Clock.now()
-  survey
+  Listing { folders, files, .. } = take listing
+  Survey { started, finished: Clock.now(), folders, files, unread }
 }

@@ -51,3 +51,13 @@ test "a folder that can't be read is noted, and the walk goes on" {
 test "a missing tree is a failure, and not an empty survey" {
   expect walk("tree") fails io.Error { reason: :missing, .. }
 }
+
+test "a name that the kernel gives twice is listed once" {
+  make_tree()
+  once = walk("tree")
+  some(:ok(names)) = FileInfo.read_folder.calls[0].result else panic("the top was read")
+  FileInfo.read_folder.answer_next(:ok(names + names))
+
+  twice = walk("tree")
+  expect (twice.folders, twice.files, twice.unread) == (once.folders, once.files, [])
+}

@@ -14,8 +14,17 @@ pub spec fn covers(folder: Str, path: Str) -> Bool {
 
 // Returns the folder that holds a file or another folder, or "" for the top.
 pub fn parent(path: Str) -> Str {
+  claim path.starts_with(result) and (result == "" or result.ends_with("/"))
+  claim path == "" or result.size < path.size
+
   slash = path.trim_suffix("/").find_last('/') else return ""
   path[..slash + 1]
+}
+
+// Going up from parent to parent leaves out no folder.
+pub proof fn parent_skips_no_folder(folder: Str, path: Str) {
+  require covers(folder, path) and folder != path
+  claim covers(folder, parent(path))
 }
 
 // Returns the folders that a file is in, from the top down.

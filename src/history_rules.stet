@@ -1,0 +1,142 @@
+// The terms in which the history's claims say when a file or a folder came to its path. An arrival
+// that's too early is the harmful kind, since runs from before it would then count as copies.
+//
+// `found_by` is when the survey finished. No run after that counts, so times are capped there.
+part of history
+
+import ./tree_paths { covers, parent, top }
+
+spec fn is_unread(path: Str, unread: Set<Text>) -> Bool {
+  any entry in unread {
+    path.starts_with(entry) and (path.size == entry.size or path[entry.size] == '/')
+  }
+}
+
+// The stay of the file that was seen at this path most recently.
+pub spec fn History.last_stay(self, path: Str) -> Stay? {
+  stays = try @files.get(path)
+  try stays.last()
+}
+
+// When the folder at this path is taken to have arrived.
+spec fn History.arrival(self, folder: Str, found_by: Moment) -> Moment {
+  min(@folders.get(folder)?.there_by else found_by, found_by)
+}
+
+// Whether the folder has come to its path since the history last saw that path, as by a rename. One
+// that's back where it was counts too, if its stamps show a rename and nothing else.
+pub spec fn History.is_newcomer(self, folder: Folder) -> Bool {
+  stay = @folders.get(folder.path) else return true
+  has_come_back = folder.stamps.modified == stay.stamps.modified
+    and folder.stamps.changed != stay.stamps.changed
+    and folder.named_by is some(named)
+    and @surveyed is some(surveyed)
+    and named > surveyed
+  stay.id != folder.id or stay.gone_by is not none or has_come_back
+}
+
+// Something that's new at its path can't be placed there before its stamp, or before a survey that
+// looked there and didn't find it.
+spec fn History.new_arrival(self, path: Str, stamp: Moment, found_by: Moment) -> Moment {
+  if @surveyed is some(absent) and not is_unread(path, @unread) {
+    return min(max(stamp, absent), found_by)
+  }
+
+  min(stamp, found_by)
+}
+
+// The earliest arrival that the next survey may record for a folder.
+spec fn History.safe_arrival(self, folder: Folder, found_by: Moment) -> Moment {
+  if folder.path == top and @surveyed is none { return long_ago }
+  if not @is_newcomer(folder) { return @arrival(folder.path, found_by) }
+  @new_arrival(folder.path, folder.named_by else found_by, found_by)
+}
+
+// The same for a file. Only one that has stayed untouched may keep the arrival that it had.
+spec fn History.safe_file_arrival(self, file: File, found_by: Moment) -> Moment {
+  arrival = @new_arrival(file.path, file.changed, found_by)
+  stay = @last_stay(file.path) else return arrival
+  is_untouched =
+    stay.gone_by is none and stay.version == file.version and stay.changed == file.changed
+  if is_untouched { min(stay.there_by, arrival) } else { arrival }
+}
+
+// Whether the history has the folder just as the survey found it, from no earlier than its parent,
+// and from no earlier than the `earlier` history allows.
+spec fn History.has_folder(self, folder: Folder, survey: Survey, earlier: History) -> Bool {
+  stay = @folders.get(folder.path) else return false
+  stay.id == folder.id
+    and stay.stamps == folder.stamps
+    and stay.gone_by is none
+    and (folder.path == top or stay.there_by >= @arrival(parent(folder.path), survey.finished))
+    and stay.there_by >= earlier.safe_arrival(folder, survey.finished)
+}
+
+// The same for a file.
+spec fn History.has_file(self, file: File, survey: Survey, earlier: History) -> Bool {
+  stay = @last_stay(file.path) else return false
+  stay.version == file.version
+    and stay.changed == file.changed
+    and stay.last_seen == survey.started
+    and stay.gone_by is none
+    and stay.there_by >= @arrival(parent(file.path), survey.finished)
+    and stay.there_by >= earlier.safe_file_arrival(file, survey.finished)
+}
+
+// Whether every other folder is marked as gone, unless the survey couldn't look there.
+spec fn History.has_only_folders_of(self, survey: Survey, unread: Set<Text>) -> Bool {
+  every path, stay in @folders {
+    stay.gone_by is not none
+      or is_unread(path, unread)
+      or survey.folders.any(folder => folder.path == path)
+  }
+}
+
+// Whether all that the survey found has been added to the `earlier` history by those rules.
+pub spec fn History.has_survey(self, survey: Survey, earlier: History) -> Bool {
+  survey.started <= survey.finished
+    and (every folder in survey.folders { @has_folder(folder, survey, earlier) })
+    and every file in survey.files { @has_file(file, survey, earlier) }
+}
+
+// A folder arrives no earlier than any folder above it, however far.
+proof fn folder_follows(
+  history: History,
+  survey: Survey,
+  earlier: History,
+  above: Str,
+  index: Int,
+) {
+  require survey.is_tree() and history.has_survey(survey, earlier)
+  require 0 <= index < survey.folders.size and covers(above, survey.folders[index].path)
+  claim history.arrival(survey.folders[index].path, survey.finished)
+    >= history.arrival(above, survey.finished)
+  decreases index
+
+  path = survey.folders[index].path
+  if path != above {
+    tree_paths.parent_skips_no_folder(above, path)
+    if survey.folders[..index].find_where(folder => folder.path == parent(path)) is some(at) {
+      folder_follows(history, survey, earlier, above, at)
+    }
+  }
+}
+
+// Nor does a file arrive before any folder above it.
+pub proof fn file_follows(
+  history: History,
+  survey: Survey,
+  earlier: History,
+  folder: Folder,
+  file: File,
+) {
+  require survey.is_tree() and history.has_survey(survey, earlier)
+  require survey.folders.has(folder) and survey.files.has(file) and covers(folder.path, file.path)
+  claim history.last_stay(file.path) is some(stay)
+    and stay.there_by >= history.arrival(folder.path, survey.finished)
+
+  tree_paths.parent_skips_no_folder(folder.path, file.path)
+  if survey.folders.find_where(own => own.path == parent(file.path)) is some(at) {
+    folder_follows(history, survey, earlier, folder.path, at)
+  }
+}
