@@ -106,7 +106,7 @@ fn arrival_of(history: History, file: File) -> clocks.Arrival {
   clocks.Arrival { path: file.path, at, lag: at - file.version.modified }
 }
 
-spec fn is_safe(backup: Backup, history: History, file: File) -> Bool {
+pub spec fn is_safe(backup: Backup, history: History, file: File) -> Bool {
   history.files.get(file.path) is some(stays)
     and stays.last() is some(stay)
     and restore.has_copy(backup, file.path, stay)
@@ -137,14 +137,41 @@ pub proof fn a_renamed_folder_needs_a_later_run(
   file_follows(history, survey, earlier, folder, file)
 }
 
+// A file that's dated in the future is never listed as at risk too, unless the clock went back
+// between reading the log and the survey's end.
+pub proof fn a_future_file_is_listed_apart(
+  backup: Backup,
+  earlier: History,
+  history: History,
+  survey: Survey,
+  file: File,
+) {
+  require history.has_survey(survey, earlier) and backup.cutoff <= survey.finished
+  require survey.files.has(file) and file.version.modified > survey.finished
+  claim is_safe(backup, history, file)
+}
+
+// Whether these are just the files that aren't safe, and just those that are dated after `now`.
+pub spec fn Findings.are_exact(
+  self,
+  backup: Backup,
+  history: History,
+  files: [File],
+  now: Moment,
+) -> Bool {
+  (every file in files {
+    is_safe(backup, history, file) or @at_risk.any(risk => risk.file == file)
+  })
+    and (every risk in @at_risk {
+      files.has(risk.file) and not is_safe(backup, history, risk.file)
+    })
+    and (every file in files { @future.has(file) == (file.version.modified > now) })
+    and every file in @future { files.has(file) }
+}
+
 // `files` are those of the latest survey in the history, which finished at `now`.
 pub fn assess(backup: Backup, history: History, files: [File], now: Moment) -> Findings {
-  claim every file in files {
-    is_safe(backup, history, file) or result.at_risk.any(risk => risk.file == file)
-  }
-
-  claim every risk in result.at_risk { not is_safe(backup, history, risk.file) }
-  claim every file in files { result.future.has(file) == (file.version.modified > now) }
+  claim result.are_exact(backup, history, files, now)
 
   lags = clocks.find_slow(files.map(file => arrival_of(history, file)))
   var at_risk = List<Risk>()

@@ -3,13 +3,14 @@ import cli
 import io
 import system
 import ./backup { Backup, NoFullRun }
-import ./findings
+import ./findings { is_safe }
 import ./history { ClockWentBack, History }
 import ./history_file { Unusable }
 import ./proposal
 import ./report
 import ./run_log { BadLine }
 import ./survey { Survey }
+import ./tree_paths { covers }
 
 // Finds the files that a date-based incremental backup will skip.
 data Options {
@@ -40,6 +41,17 @@ fn record_survey(tree: Path, folder: Path, full_run: Moment) -> (Survey, History
   // A history that can't be read is never saved over.
   claim before history_file.save(_, _) { history_file.load returned _ }
 
+  // The whole survey is returned, with a history that has it by the rules on arrivals.
+  claim if succeeds {
+    any survey.walk(walked) returned fresh {
+      any history_file.load(_, _) returned earlier {
+        walked == tree
+          and result.0 == fresh
+          and (not fresh.is_tree() or result.1.has_survey(fresh, earlier))
+      }
+    }
+  }
+
   root = io.real_path(tree)
   if io.is_within(folder, tree) { fail HistoryInTree {} }
   io.make_folders(folder)
@@ -53,7 +65,69 @@ fn record_survey(tree: Path, folder: Path, full_run: Moment) -> (Survey, History
   (fresh, history)
 }
 
+// Whether the folders cover every file that isn't safe, and each has such a file below it.
+spec fn cover_the_risks(
+  folders: [proposal.Folder],
+  backup: Backup,
+  fresh: Survey,
+  history: History,
+) -> Bool {
+  (every file in fresh.files {
+    is_safe(backup, history, file) or folders.any(folder => covers(folder.path, file.path))
+  })
+    and every folder in folders {
+      fresh.files.any(file => covers(folder.path, file.path) and not is_safe(backup, history, file))
+    }
+}
+
+spec fn right_outcome(backup: Backup, fresh: Survey, history: History) -> Outcome {
+  if fresh.unread.size > 0 { return :incomplete }
+  if every file in fresh.files { is_safe(backup, history, file) } { :all_safe } else { :at_risk }
+}
+
 fn run(options: Options) -> Outcome {
+  // There's one backup, made from the whole log, and one survey, which the other claims are about.
+  claim Backup.new.calls.size <= 1 and record_survey.calls.size <= 1
+  claim before Backup.new(log) {
+    any run_log.parse(_, _) returned parsed { log == parsed }
+  }
+
+  // Every surveyed file counts toward the outcome, the list and the report.
+  claim if succeeds {
+    any Backup.new(_) returned backup {
+      any record_survey(_, _, _) returned (fresh, history) {
+        result == right_outcome(backup, fresh, history)
+      }
+    }
+  }
+
+  claim before report.folder_list(folders) {
+    any Backup.new(_) returned backup {
+      any record_survey(_, _, _) returned (fresh, history) {
+        cover_the_risks(folders, backup, fresh, history)
+      }
+    }
+  }
+
+  claim before report.write(_, shown, _, found, folders) {
+    any Backup.new(_) returned backup {
+      any record_survey(_, _, _) returned (fresh, history) {
+        shown == fresh
+          and found.are_exact(backup, history, fresh.files, fresh.finished)
+          and cover_the_risks(folders, backup, fresh, history)
+      }
+    }
+  }
+
+  // One of those two is printed, whole.
+  claim if succeeds {
+    if options.folders_only {
+      any report.folder_list(_) returned list { io.printed() == list }
+    } else {
+      any report.write(_, _, _, _, _) returned text { io.printed() == text.bytes }
+    }
+  }
+
   backup = Backup(run_log.parse(io.read(options.runs.path()), Clock.now()))
   (fresh, history) = record_survey(options.tree.path(), options.history.path(), backup.full_run)
   found = findings.assess(backup, history, fresh.files, fresh.finished)
@@ -75,6 +149,11 @@ fn run(options: Options) -> Outcome {
 }
 
 fn main() -> u8 {
+  claim if run returned :all_safe { result == 0 }
+  claim if run returned :at_risk { result == 1 }
+  claim if run failed _ { result == 2 }
+  claim if run returned :incomplete { result == 3 }
+
   options = cli.read<Options>("backup-misses") catch e { return cli.report(e) }
   outcome = run(options) catch failure {
     (runs, history) = (options.runs.text(), options.history.text())

@@ -4,6 +4,7 @@ import server/scenarios {
   CommandResult, check_concurrent, main_host, read_file, read_file_bytes, run_command, wait,
   write_file,
 }
+import system { FileTime }
 
 const command = "tree --runs runs --history history"
 const list_command = "tree --runs runs --history history --folders-only"
@@ -30,6 +31,15 @@ fn rename_lot() {
   wait(1m)
 }
 
+fn set_date(path: Path, from_now: Duration) {
+  main_host().run_function(() => {
+    date = FileTime.from_seconds((Clock.now() + from_now).seconds())
+    file_details.set_times(path, date, date)
+  })
+
+  wait(1m)
+}
+
 fn refusal(message: Str) -> CommandResult {
   CommandResult { exit_code: 2, stderr: "backup-misses: {message}\n" }
 }
@@ -44,6 +54,34 @@ test "a renamed folder is reported night after night, until it's copied again" w
     }
 
     log_run("copied ./shipped/")
+    expect run_command(list_command) == CommandResult {}
+  })
+}
+
+test "a missing, an outdated and a doubtful file each get a folder and exit code 1" with scenarios {
+  with_tree(() => {
+    status = each("missing", "outdated", "in doubt")
+    main_host().run_function(() => match status {
+      "missing" => io.rename("tree/lot/x", "tree/lot/z")
+      else => file_details.chmod("tree/lot/x", 0o600)
+    })
+
+    if status == "outdated" { set_date("tree/lot/x", -48h) }
+
+    report = run_command(command)
+    expect report.exit_code == 1 and report.stdout.contains("at risk: 1 {status}.")
+    expect report.stdout.ends_with(
+      "Folders to copy again (1):\n  ./lot/  (1 file, 1 B, 1 at risk)\n"
+    )
+    expect run_command(list_command) == CommandResult { exit_code: 1, stdout: "./lot/\n" }
+  })
+}
+
+test "a file that's dated in the future is listed, with no folder and exit code 0" with scenarios {
+  with_tree(() => {
+    set_date("tree/lot/x", each(1h, 20_000 * 365 * 24h))
+    report = run_command(command)
+    expect report.exit_code == 0 and report.stdout.contains("over and over (1):\n  ./lot/x  (until")
     expect run_command(list_command) == CommandResult {}
   })
 }
