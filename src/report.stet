@@ -77,6 +77,9 @@ fn folder_line(folder: proposal.Folder) -> Text {
 
 // Adds nothing if there are no lines.
 fn add_section(edit report: Text, title: Str, lines: [Text]) {
+  claim report.starts_with(old report)
+  claim every line in lines { report.contains(line) }
+
   if lines.is_empty() { return }
   report.add("\n{title} ({lines.size.with_commas()}):\n")
   for line in lines { report.add("  {line}\n") }
@@ -100,6 +103,12 @@ pub fn write(
   found: Findings,
   folders: [proposal.Folder],
 ) -> Text {
+  // Nothing that was found is left out.
+  claim every risk in found.at_risk { result.contains(risk_line(risk)) }
+  claim every file in found.future { result.contains(future_line(file)) }
+  claim every unread in survey.unread { result.contains(unread_line(unread)) }
+  claim every folder in folders { result.contains(folder_line(folder)) }
+
   var report = """
     Survey of {printable(root)} at {date(survey.started)} (all times are UTC)
     The last backup ran at {date(backup.cutoff)}, and the last full one at {date(backup.full_run)}.
