@@ -37,5 +37,6 @@
 - A folder with a control character in its name is covered by proposing one above it. The report
   shows such bytes, and backslashes, as `\xNN`.
 - These are refused: a run in the future or without a UTC offset, a history that's damaged or of
-  another tree, and a clock that has gone back since the previous survey.
+  another tree, a history file that's a symbolic link, and a clock that has gone back since the
+  previous survey.
 - What left the tree before the latest full run is dropped from the history.

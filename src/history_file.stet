@@ -21,7 +21,9 @@ fn decode(contents: [u8]) -> History? {
 
 // Returns an empty history if there's no file yet. `root` is the tree's absolute path.
 pub fn load(folder: Path, root: Str) -> History {
-  contents = io.read("{folder}/surveys") catch io.Error { reason: :missing, .. } {
+  // Reading through a Folder refuses a link, which `save` would follow, perhaps into the tree.
+  opened = io.Folder.open_to_read(folder)
+  contents = opened.read("surveys") catch io.Error { reason: :missing, .. } {
     return History { root }
   }
 

@@ -35,9 +35,16 @@ table Outcome | exit_code: u8 {
 
 data HistoryInTree {}
 
+claim never uses files except [files.read, record_survey]
+
 // Surveys the tree, and adds that to the saved history. Other surveys wait meanwhile, so that they
 // go into the history in order.
 fn record_survey(tree: Path, folder: Path, full_run: Moment) -> (Survey, History) {
+  // Nothing is written but the history, and only once that's been found to be outside the tree.
+  claim never uses files except [files.read, io.make_folders, io.lock, history_file.save]
+  claim before io.make_folders(made, _) { io.is_within(made, tree) returned false }
+  claim before history_file.save(into, _) { io.is_within(into, tree) returned false }
+
   // A history that can't be read is never saved over.
   claim before history_file.save(_, _) { history_file.load returned _ }
 
@@ -47,7 +54,8 @@ fn record_survey(tree: Path, folder: Path, full_run: Moment) -> (Survey, History
       any history_file.load(_, _) returned earlier {
         walked == tree
           and result.0 == fresh
-          and (not fresh.is_tree() or result.1.has_survey(fresh, earlier))
+          and fresh.is_tree()
+          and result.1.has_survey(fresh, earlier)
       }
     }
   }
@@ -58,9 +66,13 @@ fn record_survey(tree: Path, folder: Path, full_run: Moment) -> (Survey, History
   _lock = io.lock("{folder}/")
 
   var history = history_file.load(folder, root)
+  spec loaded = history
   fresh = survey.walk(tree)
   history.add(fresh)
   history.forget_before(full_run)
+
+  // Forgetting drops nothing that the survey found.
+  prove history.has_survey(fresh, loaded)
   history_file.save(folder, history)
   (fresh, history)
 }

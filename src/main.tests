@@ -122,6 +122,15 @@ test "each mistake is refused, and the history is left as it was" with scenarios
   })
 }
 
+test "a history file that's a link into the tree is refused" with scenarios {
+  with_tree(() => {
+    main_host().run_function(() => file_details.make_symlink("tree/planted", "surveys"))
+    expect run_command("tree --runs runs --history .")
+      == refusal("\"surveys\": it's a symbolic link, which isn't followed")
+    expect read_file_bytes("tree/planted") is none
+  })
+}
+
 // Only the first survey knows the folder's old name, so this shows that it hasn't been lost.
 fn remembers_old_name() -> Bool {
   run_command(command).stdout.contains("./lot/ became ./shipped/")

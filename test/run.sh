@@ -91,3 +91,10 @@ mv tree/imports/field "tree/imports/$(printf 'two\nlines')"
 copy_proposed_folders
 survey 0
 [ -z "$(wrong_in_restore)" ]
+
+# A history that would be saved in the tree through a link is refused.
+ln -s tree/planted surveys
+stamps > before
+"$PROGRAM" tree --runs runs --history . 2> out || [ $? = 2 ]
+expect 'symbolic link'
+stamps | diff before -
