@@ -69,3 +69,14 @@ test "a file that comes back isn't safe, since an unseen one may have been copie
   expect site.truly_missed() == ["./a/x"]
   expect held(edit site, "./a/x") == :lookalike
 }
+
+test "a folder that takes over another's path and inode number doesn't take over its runs" {
+  var site = Site(["./a/x", "outside/y"])
+  inode = site.tree.nodes["./a/"].inode
+  site.tree.remove("./a/")
+  site.tree.write("outside/a/z")
+  site.run_incremental()
+  site.tree.move("outside/a/", "./a/")
+  expect site.tree.nodes["./a/"].inode == inode and site.truly_missed() == ["./a/z"]
+  expect held(edit site, "./a/z") == :nothing
+}

@@ -1,5 +1,6 @@
 import system { FakeDisk, FileTime }
 import tasks
+import unix { FileIdentity }
 
 with Fs, Disk, FileInfo, FileControl = FakeDisk.new()
 
@@ -32,6 +33,17 @@ test "a rename shows in a folder's stamp, and a new file in the folder doesn't" 
 
   io.rename("tree/a/b", "tree/a/c")
   expect walk("tree").folders[2].named_by is some(later) and later > Clock.now() - 1s
+}
+
+test "each folder is known by its own inode number and birth time, if the disk has one" {
+  make_tree()
+  for born in [7, 8] {
+    FileInfo.id_of.answer_next(:ok(FileIdentity { mount: 1, created: born }))
+  }
+
+  ids = walk("tree").folders.map(folder => folder.id)
+  expect ids.map(id => id.born_nanos) == [7, 8, none]
+  expect ids[2].inode == io.stat("tree/a/b")?.inode
 }
 
 test "a mount point has no stamp" {

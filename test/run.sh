@@ -2,53 +2,7 @@
 # Runs the built program, $PROGRAM, beside a real backup made with find and tar. What it reports has
 # to be just what a real restore gets wrong, and copying the proposed folders has to mend that.
 set -eu
-
-# The kernel's stamps are only good to a few milliseconds, so keep events apart.
-pause() { sleep 0.05; }
-
-# Usage: back_up KIND FOLDER [TESTS FOR FIND]
-archives=100
-back_up() {
-  kind=$1
-  shift
-  pause
-  started=$(date -Ins)
-  archives=$((archives + 1))
-  (cd tree && find "$@" ! -type d ! -type p -print0 | tar -cf "../$archives.tar" --null -T -)
-  printf '%s %s\n' "$started" "$kind" >> runs
-  pause
-}
-
-full() { back_up full .; previous=$started; }
-incremental() { back_up incremental . -newermt "$previous"; previous=$started; }
-
-# Prints the files that a restore lacks, or has other contents for.
-wrong_in_restore() {
-  rm -rf restored
-  mkdir restored
-  for archive in *.tar; do tar -xmf "$archive" -C restored; done
-  (cd tree && find . -type f ! -exec cmp -s {} ../restored/{} \; -print | sort)
-}
-
-# Usage: survey EXIT_CODE [OPTIONS]. The output goes in the file `out`.
-survey() {
-  expected=$1
-  shift
-  pause
-  code=0
-  "$PROGRAM" tree --runs runs --history history "$@" > out || code=$?
-  [ "$code" = "$expected" ] || { echo "expected exit code $expected, not $code"; cat out; exit 1; }
-  pause
-}
-
-expect() { grep -q -- "$1" out || { echo "expected '$1' in:"; cat out; exit 1; }; }
-
-copy_proposed_folders() {
-  survey 1 --folders-only
-  while IFS= read -r folder; do back_up "copied $folder" "$folder"; done < out
-}
-
-stamps() { find tree -printf '%p %s %T@ %C@\n' | sort; }
+. "$(dirname "$0")/helpers.sh"
 
 mkdir -p tree/lot-7/otdr tree/limits tree/bench-2 tree/bench-3 tree/imports laptop/field
 for file in tree/lot-7/otdr/a.sor tree/limits/loss.csv laptop/field/b.sor; do echo 1 > $file; done
