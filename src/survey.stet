@@ -73,8 +73,13 @@ fn error_at(entry: WalkEntry, reason: system.FsError) -> io.Error {
   io.Error { path: path_of(entry), reason }
 }
 
-fn folder_id(opened: system.OpenFile, metadata: Metadata) -> FolderId {
-  born_nanos = if FileInfo.id_of(opened) is :ok(identity) { identity.created } else { none }
+fn folder_id(path: Str, opened: system.OpenFile, metadata: Metadata) -> FolderId {
+  born_nanos = match FileInfo.id_of(opened) {
+    :ok(identity) => identity.created
+    :unsupported | :failed(:unsupported) => none
+    :failed(reason) => fail io.Error { path, reason }
+  }
+
   FolderId { inode: metadata.inode, born_nanos }
 }
 
@@ -86,7 +91,7 @@ fn examine_top(top: io.Folder) -> Folder {
   own = file_details.metadata_of(top)
   Folder {
     path: tree_paths.top,
-    id: folder_id(top.handle, own),
+    id: folder_id(top.name, top.handle, own),
     stamps: folder_stamps(own),
     named_by: none,
   }
@@ -106,7 +111,7 @@ fn examine_folder(entry: WalkEntry) -> Folder {
   stamp = min(own.changed.moment(), parent.changed.moment())
   Folder {
     path: "{path_of(entry)}/",
-    id: folder_id(opened.handle, own),
+    id: folder_id(opened.name, opened.handle, own),
     stamps: folder_stamps(own),
     named_by: if own.device == parent.device { stamp } else { none },
   }

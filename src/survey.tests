@@ -60,6 +60,28 @@ test "a folder that can't be read is noted, and the walk goes on" {
   expect found.files.map(file => file.path) == ["./notes"]
 }
 
+test "whichever call fails, each file is found or is said to be unread, or the walk fails" {
+  make_tree()
+  whole = walk("tree")
+  calls_before = each(0..=30)
+  Fs.failing_calls = [calls_before]
+  found = walk("tree") catch _ { return }
+
+  for file in whole.files {
+    expect found.files.has(file)
+      != found.unread.any(unread => "{file.path}/".starts_with("{unread.path}/"))
+  }
+
+  if calls_before == 30 { expect Fs.failing_calls.size == 1 }  // So no call was left out.
+}
+
+test "a birth time that can't be read isn't taken for a disk that has none" {
+  make_tree()
+  FileInfo.id_of.answer_next(:unsupported)
+  FileInfo.id_of.answer_next(:failed(:other))
+  expect walk("tree").unread.map(unread => unread.path) == ["./a"]
+}
+
 test "a missing tree is a failure, and not an empty survey" {
   expect walk("tree") fails io.Error { reason: :missing, .. }
 }
