@@ -45,8 +45,14 @@ fn record_survey(tree: Path, folder: Path, full_run: Moment) -> (Survey, History
   claim before io.make_folders(made, _) { io.is_within(made, tree) returned false }
   claim before history_file.save(into, _) { io.is_within(into, tree) returned false }
 
-  // A history that can't be read is never saved over.
+  // The history is read after the lock is taken, and one that can't be read is never saved over.
+  claim before history_file.load(_, _) { io.lock returned _ }
   claim before history_file.save(_, _) { history_file.load returned _ }
+
+  // The history that's returned is the one that was saved.
+  claim if succeeds {
+    any history_file.save(_, saved) returned _ { identical(saved, result.1) }
+  }
 
   // The whole survey is returned, with a history that has it by the rules on arrivals.
   claim if succeeds {

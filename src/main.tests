@@ -4,6 +4,7 @@ import server/scenarios {
   CommandResult, check_concurrent, main_host, read_file, read_file_bytes, run_command, wait,
   write_file,
 }
+import sim
 import system { FileTime }
 
 const command = "tree --runs runs --history history"
@@ -149,5 +150,30 @@ test "surveys at the same time take turns" with scenarios {
     rename_lot()
     check_concurrent(list_command, list_command, reads: [list_command])
     expect remembers_old_name()
+  })
+}
+
+const max_file_operations = 60
+
+// Pauses a survey before each of its file operations in turn, and calls `meanwhile` there.
+fn during_a_survey(meanwhile: concurrent fn()) {
+  operation = each(1..=max_file_operations)
+  (_, paused) =
+    sim.pause_at_file_operation(operation, 5s, () => run_command(command), _ => meanwhile())
+  if operation == max_file_operations { expect paused is none }  // So none was left out.
+  if paused is none { meanwhile() }
+  wait(1m)
+}
+
+test "a slow survey doesn't save over what a later one saw" with scenarios {
+  with_tree(() => {
+    during_a_survey(() => {
+      write_file("tree/other/late", "3")
+      expect run_command(list_command) == CommandResult {}
+    })
+
+    log_run("")
+    main_host().run_function(() => io.rename("tree/other/late", "tree/other/renamed"))
+    expect run_command(command).stdout.contains("./other/renamed  (was ./other/late)")
   })
 }

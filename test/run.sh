@@ -10,6 +10,7 @@ mkfifo tree/pipe
 ln -s /nowhere tree/link
 full
 survey 0
+[ "$(stat -c %a history/surveys)" = 600 ]
 
 mv tree/lot-7 tree/shipped-7
 mv laptop/field tree/imports/
