@@ -177,3 +177,17 @@ test "a slow survey doesn't save over what a later one saw" with scenarios {
     expect run_command(command).stdout.contains("./other/renamed  (was ./other/late)")
   })
 }
+
+test "folders that swap names during one survey are found by the next" with scenarios {
+  with_tree(() => {
+    during_a_survey(() => main_host().run_function(() => {
+      io.rename("tree/lot", "tree/aside")
+      io.rename("tree/other", "tree/lot")
+      io.rename("tree/aside", "tree/other")
+    }))
+
+    log_run("")
+    report = run_command(command).stdout
+    expect report.contains("missing   ./lot/y") and report.contains("missing   ./other/x")
+  })
+}

@@ -1,3 +1,4 @@
+import ./run_log
 import ./site { Site }
 
 test "a report with every section" {
@@ -46,6 +47,22 @@ test "a report with every section" {
 test "a name can't forge a line, and odd names stay distinct" {
   expect printable("./Prüfung 1\n\\") == `./Prüfung 1\x0a\x5c`
   expect printable(system.decode_file_name([0x41, 0xfc])) == `A\xfc`
+}
+
+// Proposes a folder for a file under this name, and logs the line that's printed as a copy.
+fn expect_round_trip(name: [u8]) {
+  folders = proposal.propose([], ["./a/{system.decode_file_name(name)}/x"], 10)
+  log = concat(["1970-01-01T00:00:00Z copied ", folder_list(folders)])
+  expect run_log.parse(log, Moment.epoch()).map(entry => entry.kind) == [:recopy(folders[0].path)]
+}
+
+test "a proposed folder reads back from the run log, whatever its name" (name: List<u8>) {
+  is_a_name = not name.has('/') and name.utf8() is not some("" | "." | "..")
+  if is_a_name { expect_round_trip(name) }
+}
+
+test "so does one whose name looks like part of the log" {
+  expect_round_trip(each(" b ", "b\r", "#", "b\n1970-01-01T00:00:00Z full", "\u{10fefc}").bytes)
 }
 
 expect span(599.9s) == "10m 0s"

@@ -48,6 +48,7 @@ pub fn Site.recopy(edit self, folder: Str) {
 pub fn Site.survey(edit self, locked: Str? = none) -> Survey {
   found = @tree.survey(locked)
   @history.add(found)
+  if not @log.is_empty() { @history.forget_before(@backup().full_run) }
   found
 }
 

@@ -2,6 +2,7 @@
 // what its restore would get wrong.
 import random
 import ./findings { Risk }
+import ./proposal
 import ./site { Site }
 import ./world { World }
 
@@ -51,7 +52,6 @@ fn act(edit site: Site, edit rng: random.Rng, is_watched: Bool) {
 // Surveys a copy of the site, so that checking adds nothing to what the program knows.
 fn risks_of(take site: Site) -> List<Risk> {
   found = site.survey()
-  site.history.forget_before(site.backup().full_run)
   findings.assess(site.backup(), site.history, found.files, found.finished).at_risk
 }
 
@@ -82,5 +82,15 @@ test "with a survey before each run, what's called missing or outdated really is
       expect (risk.holding is :nothing) == not site.copies.has(risk.file.path)
       expect risk.holding is :lookalike or missed.has(risk.file.path)
     }
+  })
+}
+
+test "copying the proposed folders mends the restore, and clears the report" (seed: u32) {
+  play(seed, is_watched: false, site => {
+    var mended = copy site
+    at_risk = risks_of(site).map(risk => risk.file.path)
+    files = mended.survey().files
+    for folder in proposal.propose(files, at_risk, 1 + seed % 3) { mended.recopy(folder.path) }
+    expect mended.truly_missed().is_empty() and risks_of(mended).is_empty()
   })
 }
