@@ -70,6 +70,17 @@ test "a file that comes back isn't safe, since an unseen one may have been copie
   expect held(edit site, "./a/x") == :lookalike
 }
 
+test "a folder that was away for a run isn't safe, even if it gained a file before it came back" {
+  var site = Site(["./a/x"])
+  _ = site.survey()
+  site.tree.move("./a/", "outside/a/")
+  site.tree.write("outside/a/y")
+  site.run_full()
+  site.tree.move("outside/a/", "./a/")
+  expect site.truly_missed() == ["./a/x", "./a/y"]
+  expect held(edit site, each("./a/x", "./a/y")) == :nothing
+}
+
 test "a folder that takes over another's path and inode number doesn't take over its runs" {
   var site = Site(["./a/x", "outside/y"])
   inode = site.tree.nodes["./a/"].inode

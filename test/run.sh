@@ -47,6 +47,16 @@ copy_proposed_folders
 survey 0
 [ -z "$(wrong_in_restore)" ]
 
+# A folder is taken out, worked on during a run, and put back, all between two surveys.
+mv tree/bench-3 laptop/
+echo 1 > laptop/bench-3/retest.csv
+incremental
+mv laptop/bench-3 tree/
+[ "$(wrong_in_restore)" = ./bench-3/retest.csv ]
+copy_proposed_folders
+survey 0
+[ -z "$(wrong_in_restore)" ]
+
 # A history that would be saved in the tree through a link is refused.
 ln -s tree/planted surveys
 stamps > before
