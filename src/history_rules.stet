@@ -24,11 +24,12 @@ spec fn History.arrival(self, folder: Str, found_by: Moment) -> Moment {
 }
 
 // Whether the folder has come to its path since the history last saw that path, as by a rename. One
-// that's back where it was counts too, if its stamps show a rename and nothing else.
+// that's back where it was counts too, if the last thing to stamp it may have been a rename.
 pub spec fn History.is_newcomer(self, folder: Folder) -> Bool {
   stay = @folders.get(folder.path) else return true
-  has_come_back = folder.stamps.modified == stay.stamps.modified
-    and folder.stamps.changed != stay.stamps.changed
+  has_come_back = folder.stamps.changed != stay.stamps.changed
+    and (folder.stamps.modified == stay.stamps.modified
+      or folder.stamps.modified != folder.stamps.changed)
     and folder.named_by is some(named)
     and @surveyed is some(surveyed)
     and named > surveyed

@@ -13,11 +13,14 @@ fn any_folder(edit rng: random.Rng) -> Text { folders[rng.below(folders.size)] }
 
 fn any_file(edit rng: random.Rng) -> Text { "{any_folder(edit rng)}{rng.below(2)}" }
 
-// Whether the move takes a folder back to the path where the latest survey saw it.
-fn is_return(site: Site, from: Str, to: Str) -> Bool {
-  site.tree.nodes.any((path, node) => {
-    below = path.strip_prefix(from) else return false
-    site.history.folders.get("{to}{below}")?.id.inode == node.inode
+// Whether a folder is back where a survey last saw it, and the step to `next` changes its entries.
+// That overwrites the only trace of its trip.
+fn hides_a_return(site: Site, next: World) -> Bool {
+  site.history.folders.any((path, seen) => {
+    node = site.tree.nodes.get(path) else return false
+    is_back =
+      seen.gone_by is none and node.inode == seen.id.inode and node.named > seen.stamps.changed
+    is_back and next.nodes.get(path)?.modified != node.modified
   })
 }
 
@@ -30,13 +33,7 @@ fn act(edit site: Site, edit rng: random.Rng, is_watched: Bool) {
     6 => site.tree.chmod(if rng.below(2) == 0 { file } else { folder })
     7 => site.tree.remove(if rng.below(2) == 0 { file } else { folder })
     8 => site.tree.move(file, any_file(edit rng))
-    9..=10 => {
-      to = any_folder(edit rng)
-
-      // A busy folder that leaves and returns between two surveys leaves no trace of it.
-      if not is_watched and is_return(site, folder, to) { _ = site.survey() }
-      site.tree.move(folder, to)
-    }
+    9..=10 => site.tree.move(folder, any_folder(edit rng))
     11 => _ = site.survey(locked: if rng.below(4) == 0 { folder } else { none })
     else => {
       if is_watched { _ = site.survey() }
@@ -47,6 +44,14 @@ fn act(edit site: Site, edit rng: random.Rng, is_watched: Bool) {
       }
     }
   }
+}
+
+// Acts as above, but surveys first if the step would hide that a folder has been away.
+fn act_in_sight(edit site: Site, edit rng: random.Rng, is_watched: Bool) {
+  var trial = copy site, same_rng = copy rng
+  act(edit trial, edit same_rng, is_watched)
+  if not is_watched and hides_a_return(site, trial.tree) { _ = site.survey() }
+  act(edit site, edit rng, is_watched)
 }
 
 // Surveys a copy of the site, so that checking adds nothing to what the program knows.
@@ -62,7 +67,7 @@ fn play(seed: u32, is_watched: Bool, check: fn(Site)) {
   if is_watched { _ = site.survey() }
   site.run_full()
   for _ in 0..40 {
-    act(edit site, edit rng, is_watched)
+    act_in_sight(edit site, edit rng, is_watched)
     check(site)
   }
 }
@@ -72,6 +77,16 @@ test "every file that a restore would get wrong is found, however seldom surveys
     found = risks_of(site).map(risk => risk.file.path)
     for path in site.truly_missed() { expect found.has(path) }
   })
+}
+
+test "so is every file of a folder that has been away, whatever happened meanwhile" (seed: u32) {
+  var rng = random.new(seed), site = Site(["./a/0", "./a/c/0"])
+  _ = site.survey()
+  site.tree.move("./a/", "./ab/")
+  for _ in 0..6 { act_in_sight(edit site, edit rng, is_watched: false) }
+  site.tree.move("./ab/", "./a/")
+  found = risks_of(site).map(risk => risk.file.path)
+  for path in site.truly_missed() { expect found.has(path) }
 }
 
 test "with a survey before each run, what's called missing or outdated really is" (seed: u32) {

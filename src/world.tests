@@ -10,6 +10,7 @@ pub data Node {
   modified: Moment,
   changed: Moment,
   written: Moment,  // stands for the contents, which a survey can't see
+  named: Moment,    // when it was made or last moved, which a survey can't see either
 }
 
 pub data World { now: Moment, nodes: Map<Text, Node> = Map() }
@@ -40,7 +41,14 @@ fn World.make(edit self, path: Str) {
   @modify_parent(path)
   var inode = 1
   while @nodes.any((_, node) => node.inode == inode) { inode += 1 }
-  @nodes[path] = Node { inode, born: @now, modified: @now, changed: @now, written: @now }
+  @nodes[path] = Node {
+    inode,
+    born: @now,
+    modified: @now,
+    changed: @now,
+    written: @now,
+    named: @now,
+  }
 }
 
 // Writes new contents of the same size, and gives the file this date.
@@ -76,6 +84,7 @@ pub fn World.move(edit self, from: Str, to: Str) {
   @remove(from)
   @make(parent(to))
   for entry in moved { @nodes["{to}{entry.key[from.size..]}"] = entry.value }
+  @nodes[to].named = @now
   @stamp(to)
   @modify_parent(to)
 }
