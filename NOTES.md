@@ -8,9 +8,12 @@
   which is the safer answer, and what `find -newer` does.
 - **What does a restore use?** Taken as the latest full run and every run since, with later copies
   replacing earlier ones and nothing deleted. A log with no full run is refused.
-- **Should every busy folder be suspected of having been away during a run?** Here it isn't, since
-  nearly every file would then be in doubt. This is a gap in rule 1, with the others that README.md
-  lists as taken on trust.
+- **Should every busy folder be suspected of having been away during a run?** Here it isn't, if the
+  last thing to stamp it was gaining or losing an entry, since nearly every file would then be in
+  doubt. This is a gap in rules 1 and 2, with the others that README.md lists as taken on trust. A
+  folder whose last stamp may be a rename is suspected, which raises false alarms after `rsync -a`.
+- **Should the top of the tree be suspected too?** Here it never is, so a tree that was moved aside
+  during a run passes as safe. Otherwise a `chmod` of the top would put every file in doubt.
 - **How short is a short list?** Ten folders, unless the user gives another number.
 
 ## Rules that must always hold

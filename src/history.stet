@@ -96,12 +96,14 @@ pub fn History.folder_of(self, path: Str) -> read FolderStay {
 }
 
 // Whether the folder has stayed at its path since the survey that started at `last_looked`. One
-// that was renamed away and back is stamped, as its parent is, and yet isn't modified. If its
-// entries have changed too, that can't be told from ordinary work, and it's taken to have stayed.
+// that was renamed away and back is stamped, as its parent is, later than it's modified. If its
+// entries have changed since then, that can't be told from ordinary work, and it's taken to have
+// stayed.
 fn FolderStay.goes_on(self, folder: Folder, last_looked: Moment?) -> Bool {
-  is_only_stamped = folder.stamps.modified == @stamps.modified and folder.stamps != @stamps
+  FolderStamps { modified, changed } = folder.stamps
+  is_ordinary = changed == @stamps.changed or (changed == modified and modified != @stamps.modified)
   may_be_renamed = (folder.named_by else long_ago) > (last_looked else long_ago)
-  @gone_by is none and folder.id == @id and not (is_only_stamped and may_be_renamed)
+  @gone_by is none and folder.id == @id and (is_ordinary or not may_be_renamed)
 }
 
 fn History.folder_stay(

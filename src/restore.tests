@@ -78,7 +78,8 @@ test "a folder that was away for a run isn't safe, even if it gained a file befo
   site.run_full()
   site.tree.move("outside/a/", "./a/")
   expect site.truly_missed() == ["./a/x", "./a/y"]
-  expect held(edit site, each("./a/x", "./a/y")) == :nothing
+  expect held(edit site, "./a/x") == :lookalike  // Its folder may only have had a chmod.
+  expect held(edit site, "./a/y") == :nothing
 }
 
 test "a folder that takes over another's path and inode number doesn't take over its runs" {
