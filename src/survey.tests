@@ -52,6 +52,16 @@ test "a mount point has no stamp" {
   expect walk("tree").folders[2].named_by is none
 }
 
+test "nor has a folder that's mounted from elsewhere on the same disk" {
+  make_tree()
+  own_mount = each(1, 2)
+  for mount in [1, own_mount, 1] {
+    FileInfo.id_of.answer_next(:ok(FileIdentity { mount, created: none }))
+  }
+
+  expect (walk("tree").folders[1].named_by is none) == (own_mount != 1)
+}
+
 test "a folder that can't be read is noted, and the walk goes on" {
   make_tree()
   file_details.chmod("tree/a", 0)
