@@ -3,7 +3,7 @@ import file_details
 import file_trees { WalkEntry }
 import io
 import system
-import unix { FileInfo, Metadata }
+import unix { FileIdentity, FileInfo, Metadata }
 import ./tree_paths { FilePath }
 
 // What stays the same when a file is moved. The device is left out, since its number can change at
@@ -73,14 +73,17 @@ fn error_at(entry: WalkEntry, reason: system.FsError) -> io.Error {
   io.Error { path: path_of(entry), reason }
 }
 
-fn folder_id(path: Str, opened: system.OpenFile, metadata: Metadata) -> FolderId {
-  born_nanos = match FileInfo.id_of(opened) {
-    :ok(identity) => identity.created
+// Returns none if the kernel is too old to say.
+fn identity_of(path: Str, opened: system.OpenFile) -> FileIdentity? {
+  match FileInfo.id_of(opened) {
+    :ok(identity) => identity
     :unsupported | :failed(:unsupported) => none
     :failed(reason) => fail io.Error { path, reason }
   }
+}
 
-  FolderId { inode: metadata.inode, born_nanos }
+fn folder_id(metadata: Metadata, identity: FileIdentity?) -> FolderId {
+  FolderId { inode: metadata.inode, born_nanos: identity?.created }
 }
 
 fn folder_stamps(metadata: Metadata) -> FolderStamps {
@@ -91,7 +94,7 @@ fn examine_top(top: io.Folder) -> Folder {
   own = file_details.metadata_of(top)
   Folder {
     path: tree_paths.top,
-    id: folder_id(top.name, top.handle, own),
+    id: folder_id(own, identity_of(top.name, top.handle)),
     stamps: folder_stamps(own),
     named_by: none,
   }
@@ -100,6 +103,7 @@ fn examine_top(top: io.Folder) -> Folder {
 fn examine_folder(entry: WalkEntry) -> Folder {
   opened = file_trees.open_entry(entry) else fail error_at(entry, :changed)
   own = file_details.metadata_of(opened)
+  identity = identity_of(opened.name, opened.handle)
 
   // A rename stamps both the folder and its new parent, so the earlier of the two stamps is the
   // latest that it can have happened. The parent is read now, in case of a rename during the walk.
@@ -108,12 +112,15 @@ fn examine_folder(entry: WalkEntry) -> Folder {
     :failed(reason) => fail error_at(entry, reason)
   }
 
+  // A bind mount may have its parent's device.
+  is_mounted =
+    own.device != parent.device or identity?.mount != identity_of(opened.name, entry.folder)?.mount
   stamp = min(own.changed.moment(), parent.changed.moment())
   Folder {
     path: "{path_of(entry)}/",
-    id: folder_id(opened.name, opened.handle, own),
+    id: folder_id(own, identity),
     stamps: folder_stamps(own),
-    named_by: if own.device == parent.device { stamp } else { none },
+    named_by: if is_mounted { none } else { stamp },
   }
 }
 
