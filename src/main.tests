@@ -123,6 +123,17 @@ test "each mistake is refused, and the history is left as it was" with scenarios
   })
 }
 
+test "a log that a full disk cut short doesn't pass the whole tree as copied" with scenarios {
+  with_tree(() => {
+    rename_lot()
+    log = read_file("runs") else panic("a full run was logged")
+    write_file("runs", "{log}{Clock.now()} copied ./")  // It was to go on with "shipped/\n".
+    wait(1m)
+    expect run_command(command)
+      == refusal("runs, line 2: this line has no newline at its end, so it may have been cut short")
+  })
+}
+
 test "a history file that's a link into the tree is refused" with scenarios {
   with_tree(() => {
     main_host().run_function(() => file_details.make_symlink("tree/planted", "surveys"))
