@@ -25,3 +25,19 @@ test "names the line that's wrong" {
   expect parse("1970-01-01T00:00:10Z copied ", now) fails BadLine { number: 1, problem: :bad_kind }
   expect parse("1970-01-01T00:00:10Z copied /a", now) fails BadLine { problem: :bad_folder, .. }
 }
+
+test "wherever a log is cut, it gives just the runs on its whole lines, or is refused" {
+  log = """
+    1970-01-01T00:00:10+00:00 full
+    # recopies
+    1970-01-01T00:00:20Z copied ./lots/7/
+    1970-01-01T00:00:30Z incremental\n
+    """
+  kept = log[..each(0..=log.size)]
+  if kept.is_empty() or kept.ends_with("\n") {
+    runs = kept.lines().count(line => line.starts_with("1970"))
+    expect parse(kept, now) == parse(log, now)[..runs]
+  } else {
+    expect parse(kept, now) fails BadLine { .. }
+  }
+}
