@@ -42,7 +42,7 @@
 - A file at risk directly in the top folder makes the top the only proposal.
 - A folder with a control character in its name is covered by proposing one above it. The report
   shows such bytes, and backslashes, as `\xNN`.
-- These are refused: a run in the future or without a UTC offset, a history that's damaged or of
-  another tree, a history file that's a symbolic link, and a clock that has gone back since the
-  previous survey.
+- These are refused: a run in the future or without a UTC offset, a log whose last line has no
+  newline, a history that's damaged or of another tree, a history file that's a symbolic link, and a
+  clock that has gone back since the previous survey.
 - What left the tree before the latest full run is dropped from the history.

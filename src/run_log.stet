@@ -19,6 +19,7 @@ pub table Problem | message: Str {
   in_future       | "this run starts in the future, so its time or this machine's clock is wrong"
   bad_kind        | "expected `full`, `incremental` or `copied FOLDER` after the time"
   bad_folder      | "expected a folder relative to the top of the tree, with no `..`"
+  cut_short       | "this line has no newline at its end, so it may have been cut short"
 }
 
 pub data BadLine { number: Int, problem: Problem }
@@ -50,12 +51,18 @@ pub fn parse(contents: [u8], now: Moment) -> List<Entry> {
   }
 
   text = system.decode_file_name(contents)  // A folder's name needn't be UTF-8.
+  lines = text.lines()
   var entries = List<Entry>()
-  for index, untrimmed in text.lines() {
+  for index, untrimmed in lines {
     line = untrimmed.trim()
     if line.is_empty() or line.starts_with("#") { continue }
     entry = parse_entry(line, now) catch problem { fail BadLine { number: index + 1, problem } }
     entries.push(entry)
+  }
+
+  // What's left of `copied ./a/b/` may read as a copy of ./a/, or of the whole tree.
+  if not text.is_empty() and not text.ends_with("\n") {
+    fail BadLine { number: lines.size, problem: :cut_short }
   }
 
   entries

@@ -7,7 +7,7 @@ test "reads each kind of run, and skips comments and blank lines" {
 
     1970-01-01T00:00:20,500000000+00:00
     1970-01-01T00:00:30Z  incremental
-    1970-01-01T00:00:40Z copied bench 2/lot-7
+    1970-01-01T00:00:40Z copied bench 2/lot-7\n
     """
   expect parse(log, now) == [
     Entry { started: Moment.from_seconds(10), kind: :full },
