@@ -36,6 +36,15 @@ test "a long import isn't a slow clock, whether its dates are scattered or all t
   expect find_slow(imported).is_empty()
 }
 
+test "nor is one that has a folder for each file" {
+  var rng = random.new(7)
+  imported = List.filled_by(20_000, n => {
+    arrival("./unit-{n}/loss.csv", n * 1ms, 500h + rng.below(100_000) * 1s)
+  })
+
+  expect find_slow(imported).size == 0
+}
+
 expect was_never_set(Moment.from_seconds(-3600))
 expect was_never_set(Moment.from_seconds(315_532_800))
 expect not was_never_set(Moment.from_seconds(347_155_200))
