@@ -45,6 +45,29 @@ test "nor is one that has a folder for each file" {
   expect find_slow(imported).size == 0
 }
 
+test "among imports of any shape, just the slow benches' results are blamed on a clock" (
+  seed: u32,
+) {
+  var rng = random.new(seed), arrivals = List<Arrival>(), benches = Set<Text>()
+  (per_folder, pace) = (1 + rng.below(4), rng.below(1000) * 1ms)
+  (per_import, bench_count) = (20 + rng.below(60), rng.below(5))
+  for day in 0..10 {
+    for n in 0..per_import {
+      lag = 1h + rng.below(3600) * 1s
+      arrivals.push(arrival("./{day}/{n / per_folder}/{n}", day * 24h + n * pace, lag))
+    }
+
+    // The benches all deliver at the same moment.
+    for bench in 0..bench_count {
+      path: Text = "./bench-{bench}/{day}"
+      benches.add(path)
+      arrivals.push(arrival(path, day * 24h + 12h, 90m + bench * 1m))
+    }
+  }
+
+  expect Set.of(find_slow(arrivals).keys()) == benches
+}
+
 expect was_never_set(Moment.from_seconds(-3600))
 expect was_never_set(Moment.from_seconds(315_532_800))
 expect not was_never_set(Moment.from_seconds(347_155_200))
