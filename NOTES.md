@@ -31,6 +31,9 @@
   does a new hard link.
 - A clock is called slow when three or more separate deliveries arrive with the same lag, to within
   two seconds of the next. Until then its files count as old dates.
+- Files that arrive less than a second apart are an import, and count as old dates, if they have two
+  different lags in one folder or five in the tree. Old files that trickle in more slowly may match
+  by chance, and be blamed on a clock.
 - A date in 1980 or earlier is blamed on a clock that was never set.
 - A file that's dated in the future isn't at risk, and doesn't change the exit code.
 - A symbolic link counts as a file, and isn't followed. Pipes, sockets, devices and empty folders

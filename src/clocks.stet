@@ -14,6 +14,9 @@ const tolerance = 2s
 // Files that arrive this close together came in one delivery.
 const pause = 1s
 
+// Several benches may deliver at once, but a delivery with more lags than this is an import.
+const max_clocks_at_once = 4
+
 // It takes this many deliveries with the same lag to blame a clock.
 const min_deliveries = 3
 
@@ -37,17 +40,27 @@ fn lag_spread(arrivals: [Arrival]) -> Duration {
   lags[lags.size - 1] - lags[0]
 }
 
-// Leaves out each delivery to a folder whose lags disagree. Among the many files of a large import,
-// some would otherwise match by chance.
-fn without_imports(take arrivals: List<Arrival>) -> List<Arrival> {
-  arrivals.sort_by(arrival => (tree_paths.parent(arrival.path), arrival.at))
-  deliveries = split_between(arrivals, (a, b) => {
-    b.at - a.at >= pause or tree_paths.parent(a.path) != tree_paths.parent(b.path)
-  })
+fn count_different_lags(arrivals: [Arrival]) -> Int {
+  lags = arrivals.map(arrival => arrival.lag).sorted()
+  var count = 1, least = lags[0]
+  for lag in lags {
+    if lag - least > tolerance { (count, least) = (count + 1, lag) }
+  }
 
+  count
+}
+
+// Leaves out each delivery to one place that has more than `max_lags` different lags. Among the
+// many files of a large import, some would otherwise match by chance.
+fn without_imports(
+  take arrivals: List<Arrival>,
+  max_lags: Int,
+  place: fn(Arrival) -> Str,
+) -> List<Arrival> {
+  arrivals.sort_by(arrival => (place(arrival), arrival.at))
   var kept = List<Arrival>()
-  for delivery in deliveries {
-    if lag_spread(delivery) <= tolerance { kept.extend(delivery) }
+  for delivery in split_between(arrivals, (a, b) => b.at - a.at >= pause or place(a) != place(b)) {
+    if count_different_lags(delivery) <= max_lags { kept.extend(delivery) }
   }
 
   kept
@@ -66,7 +79,9 @@ fn is_one_clock(arrivals: [Arrival]) -> Bool {
 
 // Returns the lag of each file that a slow clock seems to have dated, by its path.
 pub fn find_slow(arrivals: [Arrival]) -> Map<Text, Duration> {
-  var candidates = without_imports(arrivals.filter(arrival => arrival.lag > tolerance))
+  var candidates = arrivals.filter(arrival => arrival.lag > tolerance)
+  candidates = without_imports(candidates, max_clocks_at_once, _ => tree_paths.top)
+  candidates = without_imports(candidates, 1, arrival => tree_paths.parent(arrival.path))
   candidates.sort_by(arrival => arrival.lag)
 
   var slow = Map<Text, Duration>()
