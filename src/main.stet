@@ -110,6 +110,15 @@ fn run(options: Options) -> Outcome {
     any run_log.parse(_, _) returned parsed { log == parsed }
   }
 
+  // They're the log, the tree and the history that the user named.
+  claim before run_log.parse(contents, _) {
+    any io.read(log, _) returned whole { log == options.runs.path() and contents == whole }
+  }
+
+  claim before record_survey(tree, folder, _) {
+    tree == options.tree.path() and folder == options.history.path()
+  }
+
   // Every surveyed file counts toward the outcome, the list and the report.
   claim if succeeds {
     any Backup.new(_) returned backup {
@@ -167,6 +176,7 @@ fn run(options: Options) -> Outcome {
 }
 
 fn main() -> u8 {
+  claim after cli.read(_, _, _, _, _) returned _ { run called }
   claim if run returned :all_safe { result == 0 }
   claim if run returned :at_risk { result == 1 }
   claim if run failed _ { result == 2 }
