@@ -37,7 +37,7 @@
 - A date in 1980 or earlier is blamed on a clock that was never set.
 - A file that's dated in the future isn't at risk, and doesn't change the exit code.
 - A symbolic link counts as a file, and isn't followed. Pipes, sockets, devices and empty folders
-  are ignored. Disks that are mounted in the tree are surveyed.
+  are ignored. Disks and folders that are mounted in the tree are surveyed.
 - Listing a folder may update its access time, as the disk's mount options say. Nothing else
   changes.
 - A folder whose birth time can't be read, on a disk that has them, counts as unread.
