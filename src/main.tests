@@ -78,6 +78,14 @@ test "a missing, an outdated and a doubtful file each get a folder and exit code
   })
 }
 
+test "setting folders' dates between runs raises no alarm" with scenarios {
+  with_tree(() => {
+    set_date("tree/lot", -1h)
+    set_date("tree", -1h)
+    expect run_command(list_command) == CommandResult {}
+  })
+}
+
 test "a file that's dated in the future is listed, with no folder and exit code 0" with scenarios {
   with_tree(() => {
     set_date("tree/lot/x", each(1h, 20_000 * 365 * 24h))
@@ -131,6 +139,30 @@ test "a log that a full disk cut short doesn't pass the whole tree as copied" wi
     wait(1m)
     expect run_command(command)
       == refusal("runs, line 2: this line has no newline at its end, so it may have been cut short")
+  })
+}
+
+test "lines may be added to the log late and out of order, but only whole" with scenarios {
+  scenarios.run(main, autostart: false, () => {
+    wait(max(0s, Moment.from_seconds(1_800_000_000) - Clock.now()))  // That's in January 2027.
+    write_file("tree/bench-1/lot-1/a.sor", "0.31\n")
+    write_file("tree/bench-2/b.sor", "0.29\n")
+    var log = "2026-01-04T22:00:00+01:00 full\n2026-01-06T22:00:00+01:00\n"
+    write_file("runs", log)
+    expect run_command(list_command) == CommandResult {}
+
+    write_file("tree/bench-1/lot-2/c.sor", "0.30\n")
+    log.add("2026-01-05T22:00:00+01:00\n")
+    write_file("runs", log)
+    expect run_command(list_command) == CommandResult {}
+
+    log.add("2026-01-07T09:30:00+01:00 copied ./")
+    write_file("runs", log)
+    expect run_command(list_command)
+      == refusal("runs, line 4: this line has no newline at its end, so it may have been cut short")
+
+    write_file("runs", "{log}bench-2/\n")
+    expect run_command(list_command) == CommandResult {}
   })
 }
 
