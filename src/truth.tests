@@ -3,7 +3,9 @@
 import random
 import ./findings { Risk }
 import ./proposal
+import ./run_log { Entry, Kind }
 import ./site { Site }
+import ./tree_paths { parent, top }
 import ./world { World }
 
 const folders: List<Text> = ["./a/", "./ab/", "./a/c/", "./ab/c/", "outside/a/"]
@@ -108,4 +110,84 @@ test "copying the proposed folders mends the restore, and clears the report" (se
     for folder in proposal.propose(files, at_risk, 1 + seed % 3) { mended.recopy(folder.path) }
     expect mended.truly_missed().is_empty() and risks_of(mended).is_empty()
   })
+}
+
+// Changes the mode or the date of a folder, which may be the top, and returns its path.
+fn stamp_any_folder(edit tree: World, edit rng: random.Rng) -> Text {
+  folder: Text = if rng.below(3) == 0 { top } else { any_folder(edit rng) }
+  if rng.below(2) == 0 { tree.chmod(folder) } else { tree.set_date(folder, age: 1h) }
+  folder
+}
+
+test "stamping folders between runs changes no finding, and adds no record for a file" (seed: u32) {
+  var rng = random.new(seed), plain = Site(["./a/0", "./a/c/0", "./ab/0"])
+  var stamped = copy plain
+  for _ in 0..8 {
+    var same_rng = copy rng
+    for _ in 0..5 {
+      act(edit plain, edit rng, is_watched: false)
+      act(edit stamped, edit same_rng, is_watched: false)
+    }
+
+    _ = (plain.survey(), stamped.survey())
+    for _ in 0..4 { _ = stamp_any_folder(edit stamped.tree, edit rng) }
+    plain.tree.now = stamped.tree.now
+    _ = (plain.survey(), stamped.survey())
+    expect risks_of(stamped) == risks_of(plain)
+    expect stamped.history.files == plain.history.files
+  }
+}
+
+// When a folder's stamps allow that it was away, with both ends included.
+data Span { folder: Text, start: Moment, end: Moment }
+
+// The rule for a file that's older than every run, and is never touched.
+fn should_be_safe(path: Str, spans: [Span], log: [Entry]) -> Bool {
+  reaching = log.filter(run => run.kind is not :recopy(folder) or path.starts_with(folder))
+  doubts = spans.filter(span => {
+    path.starts_with(span.folder) and reaching.any(run => span.start <= run.started <= span.end)
+  })
+
+  reaching.any(run => run.kind is not :incremental and doubts.all(span => span.end < run.started))
+}
+
+test "whatever the log comes to say, just the files that a run may have missed are in doubt" (
+  seed: u32,
+) {
+  paths: List<Str> = ["./0", "./a/0", "./a/c/0", "./ab/0", "./ab/c/0"]
+  var rng = random.new(seed), site = Site(paths), spans = List<Span>()
+  full_run = site.log[0]
+  var surveyed = site.survey().started
+  for _ in 0..8 {
+    var stamps = Map<Text, Moment>()
+    for _ in 0..rng.below(5) {
+      folder = stamp_any_folder(edit site.tree, edit rng)
+      stamps[folder] = site.tree.now
+    }
+
+    for folder, own in stamps {
+      above = stamps.get(parent(folder)) else continue
+      spans.push(Span { folder, start: surveyed, end: min(own, above) })
+    }
+
+    // The log is written afresh. Everything happens on the minute, so there are many ties.
+    minutes = (site.tree.now - full_run.started).seconds() / 60
+    site.log = [full_run]
+    for _ in 0..rng.below(5) {
+      kind: Kind = match rng.below(6) {
+        0 => :full
+        1..=2 => :incremental
+        else => :recopy(any_folder(edit rng))
+      }
+
+      site.log.push(Entry { started: site.tree.now - rng.below(minutes) * 1m, kind })
+    }
+
+    surveyed = site.survey().started
+    risks = risks_of(site)
+    expect risks.all(risk => risk.evidence.cause() is :unconfirmed)
+    for path in paths {
+      expect risks.all(risk => risk.file.path != path) == should_be_safe(path, spans, site.log)
+    }
+  }
 }

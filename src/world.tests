@@ -66,6 +66,11 @@ pub fn World.chmod(edit self, path: Str) {
   @stamp(path)
 }
 
+pub fn World.set_date(edit self, path: Str, age: Duration) {
+  now = @tick()
+  if edit @nodes.get(path) is some(node) { (node.modified, node.changed) = (now - age, now) }
+}
+
 fn is_at_or_below(path: Str, place: Str) -> Bool {
   path == place or (place.ends_with("/") and path.starts_with(place))
 }
