@@ -117,6 +117,17 @@ pub fn Backup.new(log: [Entry]) -> Backup {
 
 pub fn Backup.copies_tonight(self, modified: Moment) -> Bool { modified > @cutoff }
 
+// Returns the runs that started from one time to another, with both included.
+pub fn Backup.runs_between(self, from: Moment, until: Moment) -> [Run] {
+  claim every run in result { @runs.has(run) and from <= run.started <= until }
+  claim every run in @runs {
+    if from <= run.started <= until { result.has(run) }
+  }
+
+  later = @runs[@runs.partition_point(run => run.started < from)..]
+  later[..later.partition_point(run => run.started <= until)]
+}
+
 // Whether a run copied a file with this date that was at this path after `from` and up to `until`.
 pub fn Backup.copied_between(
   self,

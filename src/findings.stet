@@ -1,7 +1,8 @@
 // Decides which of a survey's files are at risk, and traces each to its cause.
+import ./absences { Absence, Absences, is_doubted, may_have_missed, settled_by }
 import ./backup { Backup }
 import ./clocks
-import ./history { History, Stay, file_follows }
+import ./history { History, Stay, Trip, file_follows }
 import ./restore { Holding }
 import ./survey { File, Folder, Survey }
 import ./tree_paths
@@ -43,11 +44,17 @@ fn latest_stay(history: History, path: Str) -> read Stay {
   stays_at(history, path).last() else panic("a surveyed file has a stay")
 }
 
+// `absences` are those of a file below the folder.
+fn folder_settled_by(history: History, folder: Str, absences: [Absence]) -> Moment {
+  own = absences.filter(absence => folder.starts_with(absence.folder))
+  settled_by(history.folders[folder].there_by, own)
+}
+
 // Returns the folders above a file that may have come to their paths after it was last touched,
 // outermost first.
-fn later_folders(history: History, file: File) -> List<Text> {
+fn later_folders(history: History, file: File, absences: [Absence]) -> List<Text> {
   var folders = List<Text>(), folder = tree_paths.parent(file.path)
-  while history.folders.get(folder) is some(stay) and stay.there_by > file.changed {
+  while folder != "" and folder_settled_by(history, folder, absences) > file.changed {
     folders.push(folder)
     folder = tree_paths.parent(folder)
   }
@@ -55,11 +62,12 @@ fn later_folders(history: History, file: File) -> List<Text> {
   folders.reversed()
 }
 
-// Finds the folder whose move brought a file here. Where the file's old path is known, a move only
-// counts if it accounts for that.
-fn moved_folder(history: History, file: File, old_path: Str?) -> Evidence? {
-  for folder in later_folders(history, file) {
+// Finds the folder whose move brought a file here, and that hasn't been absent since. Where the
+// file's old path is known, a move only counts if it accounts for that.
+fn moved_folder(history: History, file: File, absences: [Absence], old_path: Str?) -> Evidence? {
+  for folder in later_folders(history, file, absences) {
     :moved(from) = history.folders[folder].origin else continue
+    if absences.any(absence => absence.folder == folder) { continue }
     if old_path is none or old_path == "{from}{file.path[folder.size..]}" {
       return :folder_moved(from, folder)
     }
@@ -69,13 +77,14 @@ fn moved_folder(history: History, file: File, old_path: Str?) -> Evidence? {
 }
 
 // Explains a file that a run would have copied, if only its folder was known to be in place.
-fn trace_folder(history: History, file: File, stay: Stay) -> Evidence {
-  if moved_folder(history, file, none) is some(evidence) { return evidence }
-  folders = later_folders(history, file)
-  folder = folders.first_where(path => history.folders[path].there_by >= stay.there_by)
+fn trace_folder(history: History, file: File, absences: [Absence], stay: Stay) -> Evidence {
+  if moved_folder(history, file, absences, none) is some(evidence) { return evidence }
+  (folders, there_by) =
+    (later_folders(history, file, absences), settled_by(stay.there_by, absences))
+  folder = folders.first_where(path => folder_settled_by(history, path, absences) >= there_by)
     else return :slow_disk_clock
   was_elsewhere = stay.origin is :appeared(after) and file.changed < after
-  if was_elsewhere { :folder_brought_in(folder) } else { :folder_unseen(folder, stay.there_by) }
+  if was_elsewhere { :folder_brought_in(folder) } else { :folder_unseen(folder, there_by) }
 }
 
 // `lag` is set if a slow clock seems to have dated the file.
@@ -83,18 +92,19 @@ fn explain(
   backup: Backup,
   history: History,
   file: File,
+  absences: [Absence],
   holding: Holding,
   lag: Duration?,
 ) -> Evidence {
   stay = latest_stay(history, file.path)
-  if holding is :lookalike { return :touched(stay.there_by) }
+  if holding is :lookalike { return :touched(settled_by(stay.latest_start(), absences)) }
   if stay.origin is :moved(from) {
-    return moved_folder(history, file, from) else :file_moved(from)
+    return moved_folder(history, file, absences, from) else :file_moved(from)
   }
 
   modified = file.version.modified
   if backup.copied_between(file.path, modified, file.changed, stay.last_seen) {
-    return trace_folder(history, file, stay)
+    return trace_folder(history, file, absences, stay)
   }
 
   if clocks.was_never_set(modified) { return :unset_clock }
@@ -106,10 +116,14 @@ fn arrival_of(history: History, file: File) -> clocks.Arrival {
   clocks.Arrival { path: file.path, at, lag: at - file.version.modified }
 }
 
+// Tonight's run will copy the file, or one did after it arrived and after every trip that matters.
 pub spec fn is_safe(backup: Backup, history: History, file: File) -> Bool {
   history.files.get(file.path) is some(stays)
     and stays.last() is some(stay)
-    and restore.has_copy(backup, file.path, stay)
+    and (stay.version.modified > backup.cutoff or any run in backup.runs {
+      restore.is_copy(run, file.path, stay)
+        and not is_doubted(backup, history, file.path, run.started)
+    })
 }
 
 // A file under a renamed folder is only safe if tonight's run will copy it, or a run did so at its
@@ -135,6 +149,33 @@ pub proof fn a_renamed_folder_needs_a_later_run(
   }
 
   file_follows(history, survey, earlier, folder, file)
+}
+
+// The same goes for a folder that may have been away when a run started that can reach the file,
+// whether this survey's stamps allow that trip or an earlier survey's did.
+pub proof fn a_trip_during_a_run_needs_a_later_run(
+  backup: Backup,
+  earlier: History,
+  history: History,
+  survey: Survey,
+  folder: Folder,
+  file: File,
+  trip: Trip,
+) {
+  require history.has_survey(survey, earlier)
+  require survey.folders.has(folder)
+    and folder.path != tree_paths.top
+    and not earlier.is_newcomer(folder)
+  require earlier.folders.get(folder.path) is some(was)
+    and (was.trips.has(trip)
+      or ((was.last_seen else earlier.surveyed) is some(from)
+        and was.allowed_trip(folder, from, survey.finished) == trip))
+  require survey.files.has(file) and tree_paths.covers(folder.path, file.path)
+  require any run in backup.runs { may_have_missed(run, trip, file.path) }
+  require is_safe(backup, history, file)
+  claim backup.copies_tonight(file.version.modified) or any run in backup.runs {
+    run.started > trip.back_by and run.selects(file.path, file.version.modified)
+  }
 }
 
 // A file that's dated in the future is never listed as at risk too, unless the clock went back
@@ -174,11 +215,13 @@ pub fn assess(backup: Backup, history: History, files: [File], now: Moment) -> F
   claim result.are_exact(backup, history, files, now)
 
   lags = clocks.find_slow(files.map(file => arrival_of(history, file)))
+  all_absences = Absences(backup, history)
   var at_risk = List<Risk>()
   for file in files {
-    holding = restore.holding(backup, file.path, stays_at(history, file.path))
+    absences = all_absences.above(file.path)
+    holding = restore.holding(backup, file.path, stays_at(history, file.path), absences)
     if holding is :current { continue }
-    evidence = explain(backup, history, file, holding, lags.get(file.path))
+    evidence = explain(backup, history, file, absences, holding, lags.get(file.path))
     at_risk.push(Risk { file, holding, evidence })
   }
 

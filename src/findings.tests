@@ -64,6 +64,42 @@ test "a folder that may have been renamed unseen is unconfirmed" {
   expect traced(edit site) == [("./final/x", :folder_unseen("./final/", renamed))]
 }
 
+test "a trip during a run is blamed for old files and new, and a later harmless one isn't" {
+  var site = Site(["./a/b/old"])
+  _ = site.survey()
+  site.tree.write("./a/b/new")
+  site.run_incremental()
+  stamped = site.tree.now + 1m
+  for _ in 0..2 {
+    for folder in ["./a/", "./"] { site.tree.chmod(folder) }
+    expect traced(edit site)
+      == [("./a/b/new", :folder_unseen("./a/", stamped)), ("./a/b/old", :touched(stamped))]
+  }
+}
+
+test "a renamed folder explains its files until it may have been away for a run" {
+  var site = Site(["./a/x"])
+  site.tree.move("./a/", "./b/")
+  _ = site.survey()
+  for folder in ["./b/", "./"] { site.tree.chmod(folder) }
+  expect traced(edit site) == [("./b/x", :folder_moved("./a/", "./b/"))]
+
+  site.run_incremental()
+  for folder in ["./b/", "./"] { site.tree.chmod(folder) }
+  expect traced(edit site) == [("./b/x", :file_moved("./a/x"))]
+}
+
+test "a touched file may have moved as late as a trip between the same two surveys" {
+  var site = Site(["./a/x"])
+  _ = site.survey()
+  site.tree.chmod("./a/x")
+  stamped = site.tree.now + 1m
+  for _ in 0..2 {
+    for folder in ["./a/", "./"] { site.tree.chmod(folder) }
+    expect traced(edit site) == [("./a/x", :touched(stamped))]
+  }
+}
+
 test "a file that's dated in the future is listed apart until its date has passed" {
   var site = Site([])
   site.tree.write("./x", age: -48h)

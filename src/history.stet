@@ -12,16 +12,24 @@ pub type Origin =
   | appeared(after: Moment)  // the survey that started at this time didn't find it
   | moved(from: Text)
 
-// A time for which one file stayed at one path, untouched.
+// A time for which one file stayed at one path, untouched. Its folders' trips don't end it.
 pub data Stay {
   version: Version,
   changed: Moment,
   first_changed: Moment,  // `changed` when this version was first seen, before any move or chmod
   origin: Origin,
-  there_by: Moment,  // the latest that the stay can have begun
+  there_by: Moment,  // the latest that the stay can have begun, leaving trips aside
   last_seen: Moment,
   gone_by: Moment? = none,
+  back_by: Moment? = none,  // its folder's when the stay was first found, if that's after there_by
 }
+
+// A file that was first found after a trip may only have come when its folder did.
+pub fn Stay.latest_start(self) -> Moment { @back_by else @there_by }
+
+// The span in which a folder's stamps allow that it was renamed away and back, with both ends
+// included. It begins when the survey that last found the folder started.
+pub data Trip { from: Moment, back_by: Moment }
 
 pub data FolderStay {
   id: FolderId,
@@ -29,6 +37,10 @@ pub data FolderStay {
   origin: Origin,
   there_by: Moment,
   gone_by: Moment? = none,
+  last_seen: Moment? = none,  // none in a history from before trips were recorded
+  // Oldest first. A full run doesn't clear them, since its line in the log may yet be corrected.
+  trips: List<Trip> = [],
+  back_by: Moment = long_ago,  // the end of the latest trip of this folder or one above it
 }
 
 pub data History {
@@ -95,41 +107,56 @@ pub fn History.folder_of(self, path: Str) -> read FolderStay {
   @folders.get(tree_paths.parent(path)) else panic("a folder is surveyed before its contents")
 }
 
-// Whether the folder has stayed at its path since the survey that started at `last_looked`. One
-// that was renamed away and back is stamped, as its parent is, later than it's modified. If its
-// entries have changed since then, that can't be told from ordinary work, and it's taken to have
-// stayed.
-fn FolderStay.goes_on(self, folder: Folder, last_looked: Moment?) -> Bool {
+// When the latest survey that's known to have found this folder started.
+fn History.last_found(self, path: Str, stay: FolderStay) -> Moment {
+  stay.last_seen else @last_looked(path) else long_ago
+}
+
+// Returns the trip that the folder may have made since a survey found it at `from`. One that was
+// renamed away and back is stamped, as its parent is, later than it's modified. If its entries have
+// changed since then, that can't be told from ordinary work, and it's taken to have stayed.
+fn FolderStay.new_trip(self, folder: Folder, from: Moment, found_by: Moment) -> Trip? {
   FolderStamps { modified, changed } = folder.stamps
   is_ordinary = changed == @stamps.changed or (changed == modified and modified != @stamps.modified)
-  may_be_renamed = (folder.named_by else long_ago) > (last_looked else long_ago)
-  @gone_by is none and folder.id == @id and (is_ordinary or not may_be_renamed)
+  named_by = try folder.named_by
+  if is_ordinary or named_by < from { return none }
+  Trip { from, back_by: min(named_by, found_by) }
 }
 
 fn History.folder_stay(
   self,
   folder: Folder,
   old_paths: Map<FolderId, Text>,
-  found_by: Moment,
+  survey: Survey,
 ) -> FolderStay {
   claim result.id == folder.id and result.stamps == folder.stamps and result.gone_by is none
-  claim result.there_by >= @safe_arrival(folder, found_by)
+  claim result.there_by >= @safe_arrival(folder, survey.finished)
   claim folder.path == tree_paths.top
     or (@folders.get(tree_paths.parent(folder.path)) is some(above)
-      and result.there_by >= min(above.there_by, found_by))
+      and result.there_by >= min(above.there_by, survey.finished))
+  claim result.last_seen == survey.started
+  claim folder.path == tree_paths.top
+    or @is_newcomer(folder)
+    or @has_trips_in(result, folder, survey.finished)
 
   Folder { path, id, stamps, named_by } = folder
+  (last_seen, found_by) = (survey.started, survey.finished)
   is_top = path == tree_paths.top
   if is_top and @surveyed is none {
-    return FolderStay { id, stamps, origin: :unknown, there_by: long_ago }
+    return FolderStay { id, stamps, origin: :unknown, there_by: long_ago, last_seen }
   }
 
   parent_there_by = if is_top { long_ago } else { @folder_of(path).there_by }
-  last_looked = @last_looked(path)
-  if @folders.get(path) is some(stay) and stay.goes_on(folder, last_looked) {
-    return FolderStay { ..stay, stamps, there_by: max(stay.there_by, parent_there_by) }
+  var back_by = if is_top { long_ago } else { @folder_of(path).back_by }
+  if @folders.get(path) is some(stay) and stay.gone_by is none and stay.id == id {
+    var trips = stay.trips
+    if stay.new_trip(folder, @last_found(path, stay), found_by) is some(trip) { trips.push(trip) }
+    if trips.last() is some(trip) { back_by = max(back_by, trip.back_by) }
+    there_by = max(stay.there_by, parent_there_by)
+    return FolderStay { ..stay, stamps, there_by, last_seen, trips, back_by }
   }
 
+  last_looked = @last_looked(path)
   origin: Origin = match old_paths.get(id) {
     some(from) if from != path => :moved(from)
     else => origin_of(last_looked)
@@ -138,7 +165,7 @@ fn History.folder_stay(
   // If the last survey couldn't look here, only the old stay shows that the stamps were too early.
   arrival = latest_arrival(named_by else found_by, parent_there_by, last_looked, found_by)
   there_by = max(arrival, @folders.get(path)?.there_by else long_ago)
-  FolderStay { id, stamps, origin, there_by }
+  FolderStay { id, stamps, origin, there_by, last_seen, back_by }
 }
 
 fn History.add_folders(edit self, survey: Survey) {
@@ -158,7 +185,7 @@ fn History.add_folders(edit self, survey: Survey) {
       every done in survey.folders[..index] { @has_folder(done, survey, old self) }
     }
 
-    @folders[folder.path] = @folder_stay(folder, old_paths, survey.finished)
+    @folders[folder.path] = @folder_stay(folder, old_paths, survey)
   }
 }
 
@@ -222,6 +249,8 @@ fn History.departures(self) -> Map<Version, Departure> {
 fn History.new_stay(self, file: File, departures: Map<Version, Departure>, survey: Survey) -> Stay {
   absent_at = @last_looked(file.path)
   departure = departures.get(file.version)
+  folder = @folder_of(file.path)
+  there_by = latest_arrival(file.changed, folder.there_by, absent_at, survey.finished)
   Stay {
     version: file.version,
     changed: file.changed,
@@ -231,13 +260,9 @@ fn History.new_stay(self, file: File, departures: Map<Version, Departure>, surve
     } else {
       origin_of(absent_at)
     },
-    there_by: latest_arrival(
-      file.changed,
-      @folder_of(file.path).there_by,
-      absent_at,
-      survey.finished,
-    ),
+    there_by,
     last_seen: survey.started,
+    back_by: if folder.back_by > there_by { folder.back_by } else { none },
   }
 }
 
@@ -264,7 +289,7 @@ fn extend_or_begin(edit stays: List<Stay>, take new: Stay, folder_there_by: Mome
       return
     }
 
-    stay.gone_by = new.there_by
+    stay.gone_by = new.latest_start()
     new.origin = stay.origin
     new.first_changed = stay.first_changed
   }

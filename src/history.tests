@@ -84,6 +84,24 @@ test "stamps that weren't believed still aren't after the folder has been locked
   expect history.folders["./c/"].there_by == found_by
 }
 
+test "a trip spans from the last survey that found the folder to the earlier of the two stamps" {
+  var (tree, history) = surveyed_tree()
+  from = tree.now
+  match each("next survey", "locked meanwhile", "older history") {
+    "locked meanwhile" => history.add(tree.survey(locked: "./a/b/"))
+    "older history" => for _, edit stay in history.folders { stay.last_seen = none }
+    else => {}
+  }
+
+  (first, second) = each(("./a/", "./a/b/"), ("./a/b/", "./a/"))
+  tree.chmod(first)
+  back_by = tree.now
+  tree.chmod(second)
+  history.add(tree.survey())
+  expect history.folders["./a/b/"].trips == [Trip { from, back_by }]
+  expect history.folders["./a/"].trips.is_empty()
+}
+
 test "only stays that ended before the full run are forgotten" {
   var (tree, history) = surveyed_tree()
   tree.move("./a/b/x", "./x")

@@ -23,17 +23,36 @@ spec fn History.arrival(self, folder: Str, found_by: Moment) -> Moment {
   min(@folders.get(folder)?.there_by else found_by, found_by)
 }
 
-// Whether the folder has come to its path since the history last saw that path, as by a rename. One
-// that's back where it was counts too, if the last thing to stamp it may have been a rename.
+// Whether the folder has come to its path since the history last saw that path, as by a rename.
 pub spec fn History.is_newcomer(self, folder: Folder) -> Bool {
   stay = @folders.get(folder.path) else return true
-  has_come_back = folder.stamps.changed != stay.stamps.changed
-    and (folder.stamps.modified == stay.stamps.modified
+  stay.id != folder.id or stay.gone_by is not none
+}
+
+// The trip that a folder's stamps allow since a survey found it at `from`. There's one if the last
+// thing to stamp it may have been a rename.
+pub spec fn FolderStay.allowed_trip(self, folder: Folder, from: Moment, found_by: Moment) -> Trip? {
+  named = try folder.named_by
+  may_have_come_back = folder.stamps.changed != @stamps.changed
+    and (folder.stamps.modified == @stamps.modified
       or folder.stamps.modified != folder.stamps.changed)
-    and folder.named_by is some(named)
-    and @surveyed is some(surveyed)
-    and named > surveyed
-  stay.id != folder.id or stay.gone_by is not none or has_come_back
+    and named >= from
+  if may_have_come_back { Trip { from, back_by: min(named, found_by) } } else { none }
+}
+
+// Whether the stay has every trip that it had before, and just this one besides.
+spec fn FolderStay.adds(self, trip: Trip?, was: FolderStay) -> Bool {
+  if trip is some(new) { @trips == was.trips + [new] } else { @trips == was.trips }
+}
+
+// Whether `stay` has the right trips, for a folder that this history already has at its path. In an
+// older history, the span begins at the last survey, or long ago if that couldn't look.
+spec fn History.has_trips_in(self, stay: FolderStay, folder: Folder, found_by: Moment) -> Bool {
+  was = @folders.get(folder.path) else return false
+  stay.adds(was.allowed_trip(folder, was.last_seen else @surveyed else long_ago, found_by), was)
+    or (was.last_seen is none
+      and is_unread(folder.path, @unread)
+      and stay.adds(was.allowed_trip(folder, long_ago, found_by), was))
 }
 
 // Something that's new at its path can't be placed there before its stamp, or before a survey that
@@ -63,7 +82,7 @@ spec fn History.safe_file_arrival(self, file: File, found_by: Moment) -> Moment 
 }
 
 // Whether the history has the folder just as the survey found it, from no earlier than its parent,
-// and from no earlier than the `earlier` history allows.
+// and from no earlier than the `earlier` history allows, and with all its trips.
 spec fn History.has_folder(self, folder: Folder, survey: Survey, earlier: History) -> Bool {
   stay = @folders.get(folder.path) else return false
   stay.id == folder.id
@@ -71,6 +90,10 @@ spec fn History.has_folder(self, folder: Folder, survey: Survey, earlier: Histor
     and stay.gone_by is none
     and (folder.path == top or stay.there_by >= @arrival(parent(folder.path), survey.finished))
     and stay.there_by >= earlier.safe_arrival(folder, survey.finished)
+    and stay.last_seen == survey.started
+    and (folder.path == top
+      or earlier.is_newcomer(folder)
+      or earlier.has_trips_in(stay, folder, survey.finished))
 }
 
 // The same for a file.

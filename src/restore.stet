@@ -1,5 +1,6 @@
 // What a restore would hold at one path, once tonight's run is done.
-import ./backup { Backup }
+import ./absences { Absence, settled_by }
+import ./backup { Backup, Run }
 import ./history { Stay }
 
 pub type Holding =
@@ -8,38 +9,43 @@ pub type Holding =
   | earlier(modified: Moment)  // at best, another version
   | nothing
 
-// Tonight's run will copy the file, or one did while it's known to have been at this path.
-pub spec fn has_copy(backup: Backup, path: Str, stay: Stay) -> Bool {
-  stay.version.modified > backup.cutoff or any run in backup.runs {
-    stay.there_by < run.started <= stay.last_seen and match run.scope {
-      :everything => true
-      :modified_after(cutoff) => cutoff < stay.version.modified
-      :folder(folder) => path.starts_with(folder)
-    }
+// The run copied the file, unless a trip had taken it away.
+pub spec fn is_copy(run: Run, path: Str, stay: Stay) -> Bool {
+  stay.there_by < run.started <= stay.last_seen and match run.scope {
+    :everything => true
+    :modified_after(cutoff) => cutoff < stay.version.modified
+    :folder(folder) => path.starts_with(folder)
   }
 }
 
-// Only a copy from this stay counts. If the file has been away and come back, another that no
-// survey saw may have been copied over it meanwhile.
-fn is_protected(backup: Backup, path: Str, stay: Stay) -> Bool {
+// Tonight's run will copy the file, or one did while it's known to have been at this path.
+spec fn has_copy(backup: Backup, path: Str, stay: Stay, absences: [Absence]) -> Bool {
+  stay.version.modified > backup.cutoff or any run in backup.runs {
+    is_copy(run, path, stay) and absences.all(absence => absence.back_by < run.started)
+  }
+}
+
+// Only a copy from this stay counts, and from after any absence. While the file was away, another
+// that no survey saw may have been copied over it.
+fn is_protected(backup: Backup, path: Str, stay: Stay, absences: [Absence]) -> Bool {
   modified = stay.version.modified
   backup.copies_tonight(modified)
-    or backup.copied_between(path, modified, stay.there_by, stay.last_seen)
+    or backup.copied_between(path, modified, settled_by(stay.there_by, absences), stay.last_seen)
 }
 
 // Gives a stay the benefit of the doubt, as if it had lasted until it was found to be over.
 fn was_probably_copied(backup: Backup, path: Str, stay: Stay) -> Bool {
   until = stay.gone_by else stay.last_seen
-  backup.copied_between(path, stay.version.modified, stay.there_by, until)
+  backup.copied_between(path, stay.version.modified, stay.latest_start(), until)
 }
 
 // `stays` are the path's, oldest first, and the last is the file that's there now.
-pub fn holding(backup: Backup, path: Str, stays: [Stay]) -> Holding {
+pub fn holding(backup: Backup, path: Str, stays: [Stay], absences: [Absence]) -> Holding {
   require stays.size > 0
-  claim (result is :current) == has_copy(backup, path, stays[stays.size - 1])
+  claim (result is :current) == has_copy(backup, path, stays[stays.size - 1], absences)
 
   now = stays[stays.size - 1]
-  if is_protected(backup, path, now) { return :current }
+  if is_protected(backup, path, now, absences) { return :current }
   copied = stays.last_where(stay => was_probably_copied(backup, path, stay)) else return :nothing
   if copied.version == now.version { :lookalike } else { :earlier(copied.version.modified) }
 }

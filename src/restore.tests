@@ -1,9 +1,11 @@
+import ./absences { Absences }
 import ./site { Site }
 
 // Takes a fresh survey first.
 fn held(edit site: Site, path: Str) -> Holding {
   _ = site.survey()
-  holding(site.backup(), path, site.history.files.get(path) else panic("no such file"))
+  stays = site.history.files.get(path) else panic("no such file")
+  holding(site.backup(), path, stays, Absences(site.backup(), site.history).above(path))
 }
 
 test "ordinary work is safe, before tonight's run and after it" {
@@ -80,6 +82,27 @@ test "a folder that was away for a run isn't safe, even if it gained a file befo
   expect site.truly_missed() == ["./a/x", "./a/y"]
   expect held(edit site, "./a/x") == :lookalike  // Its folder may only have had a chmod.
   expect held(edit site, "./a/y") == :nothing
+}
+
+test "a file that was touched just before a run may have been copied, despite a trip" {
+  var site = Site(["./a/x"])
+  _ = site.survey()
+  site.tree.chmod("./a/x")
+  site.run_full()
+  for folder in ["./a/", "./"] { site.tree.chmod(folder) }
+  expect held(edit site, "./a/x") == :lookalike
+}
+
+test "a folder that was locked for a survey is in doubt only if a run started since it was found" {
+  var site = Site(["./a/x"])
+  _ = site.survey()
+  has_run = each(false, true)
+  if has_run { site.run_incremental() }
+  site.tree.write("./y")
+  site.tree.chmod("./a/")
+  _ = site.survey(locked: "./a/")
+  site.tree.chmod("./a/")
+  expect held(edit site, "./a/x") == if has_run { :lookalike } else { :current }
 }
 
 test "a folder that takes over another's path and inode number doesn't take over its runs" {

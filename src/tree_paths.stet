@@ -12,6 +12,10 @@ pub spec fn covers(folder: Str, path: Str) -> Bool {
   is_folder(folder) and path.starts_with(folder)
 }
 
+pub fn is_within(path: Str, folder: Str) -> Bool {
+  folder.starts_with(top) and folder.ends_with("/") and path.starts_with(folder)
+}
+
 // Returns the folder that holds a file or another folder, or "" for the top.
 pub fn parent(path: Str) -> Str {
   claim path.starts_with(result) and (result == "" or result.ends_with("/"))
@@ -30,6 +34,9 @@ pub proof fn parent_skips_no_folder(folder: Str, path: Str) {
 // Returns the folders that a file is in, from the top down.
 pub fn folders_above(file: Str) -> List<Str> {
   claim every folder in result { file.starts_with(folder) and folder.ends_with("/") }
+  claim every folder: Text {
+    if covers(folder, file) { result.has(folder) }
+  }
 
   var folders = List<Str>()
   for index, byte in file.bytes {

@@ -71,6 +71,7 @@ diff first_doubt doubt
 # So does a run that's logged late.
 start
 noted=$(date -Ins)
+pause
 deliver
 survey 0
 incremental
