@@ -2,9 +2,9 @@
 import ./absences { Absence, Absences, is_doubted, may_have_missed, settled_by }
 import ./backup { Backup }
 import ./clocks
-import ./history { History, Stay, Trip, file_follows }
+import ./history { History, Stay, Trip, file_follows, file_stays }
 import ./restore { Holding }
-import ./survey { File, Folder, Survey }
+import ./survey { File, Folder, Survey, lists_all_above }
 import ./tree_paths
 
 pub table Cause | title: Str {
@@ -175,6 +175,39 @@ pub proof fn a_trip_during_a_run_needs_a_later_run(
   require is_safe(backup, history, file)
   claim backup.copies_tonight(file.version.modified) or any run in backup.runs {
     run.started > trip.back_by and run.selects(file.path, file.version.modified)
+  }
+}
+
+// A safe file that's untouched stays safe, however its folders have been stamped, unless a run that
+// can reach it started within one of the new spans.
+pub proof fn stamps_alone_raise_no_alarm(
+  backup: Backup,
+  earlier: History,
+  history: History,
+  survey: Survey,
+  file: File,
+  stay: Stay,
+) {
+  require survey.is_tree() and history.has_survey(survey, earlier)
+  require survey.files.has(file) and earlier.untouched_stay(file) == stay
+  require stay.last_seen <= survey.started
+  require earlier.had_folders_by(survey, file.path, stay.there_by)
+  require every folder in survey.folders {
+    if tree_paths.covers(folder.path, file.path) {
+      earlier.folders.get(folder.path) is some(was)
+        and was.last_seen is some(from)
+        and (was.allowed_trip(folder, from, survey.finished) is not some(trip)
+          or every run in backup.runs { not may_have_missed(run, trip, file.path) })
+    }
+  }
+
+  require is_safe(backup, earlier, file)
+  claim is_safe(backup, history, file)
+
+  file_stays(history, survey, earlier, file, stay)
+  tree_paths.parent_skips_no_folder(file.path)
+  if survey.folders.find_where(own => own.path == tree_paths.parent(file.path)) is some(at) {
+    lists_all_above(survey, at)
   }
 }
 

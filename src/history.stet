@@ -135,9 +135,9 @@ fn History.folder_stay(
     or (@folders.get(tree_paths.parent(folder.path)) is some(above)
       and result.there_by >= min(above.there_by, survey.finished))
   claim result.last_seen == survey.started
-  claim folder.path == tree_paths.top
+  claim (folder.path == tree_paths.top and @surveyed is none)
     or @is_newcomer(folder)
-    or @has_trips_in(result, folder, survey.finished)
+    or @is_carried_on(result, folder, @parent_arrival(folder.path), survey.finished)
 
   Folder { path, id, stamps, named_by } = folder
   (last_seen, found_by) = (survey.started, survey.finished)
@@ -214,6 +214,11 @@ fn History.end_stays(edit self, survey: Survey, unread: Set<Text>) {
     if @last_stay(path) is some(stay) and stay.gone_by is none {
       (old self).last_stay(path) == stay
     }
+  }
+
+  // A file that's still there doesn't have its stay ended.
+  claim if survey.is_tree() {
+    every file in survey.files { @untouched_stay(file) == (old self).untouched_stay(file) }
   }
 
   found = Map.of(survey.files, file => (file.path, file.version))

@@ -72,17 +72,41 @@ spec fn History.safe_arrival(self, folder: Folder, found_by: Moment) -> Moment {
   @new_arrival(folder.path, folder.named_by else found_by, found_by)
 }
 
-// The same for a file. Only one that has stayed untouched may keep the arrival that it had.
-spec fn History.safe_file_arrival(self, file: File, found_by: Moment) -> Moment {
-  arrival = @new_arrival(file.path, file.changed, found_by)
-  stay = @last_stay(file.path) else return arrival
+// The file's stay, if the file is just as this history last saw it.
+pub spec fn History.untouched_stay(self, file: File) -> Stay? {
+  stay = try @last_stay(file.path)
   is_untouched =
     stay.gone_by is none and stay.version == file.version and stay.changed == file.changed
-  if is_untouched { min(stay.there_by, arrival) } else { arrival }
+  if is_untouched { stay } else { none }
+}
+
+// The earliest arrival for a file. Only one that has stayed untouched may keep the one that it had.
+spec fn History.safe_file_arrival(self, file: File, found_by: Moment) -> Moment {
+  arrival = @new_arrival(file.path, file.changed, found_by)
+  if @untouched_stay(file) is some(stay) { min(stay.there_by, arrival) } else { arrival }
+}
+
+// Whether `stay` carries on the one that this history has for the folder, whatever its stamps are.
+// Only its parent's arrival, `above`, can make its own later.
+spec fn History.is_carried_on(
+  self,
+  stay: FolderStay,
+  folder: Folder,
+  above: Moment,
+  found_by: Moment,
+) -> Bool {
+  was = @folders.get(folder.path) else return false
+  stay.origin == was.origin
+    and stay.there_by <= max(was.there_by, above)
+    and @has_trips_in(stay, folder, found_by)
+}
+
+spec fn History.parent_arrival(self, path: Str) -> Moment {
+  if path == top { long_ago } else { @folders.get(parent(path))?.there_by else long_ago }
 }
 
 // Whether the history has the folder just as the survey found it, from no earlier than its parent,
-// and from no earlier than the `earlier` history allows, and with all its trips.
+// and from no earlier than the `earlier` history allows. Only a newcomer begins a new stay.
 spec fn History.has_folder(self, folder: Folder, survey: Survey, earlier: History) -> Bool {
   stay = @folders.get(folder.path) else return false
   stay.id == folder.id
@@ -91,9 +115,9 @@ spec fn History.has_folder(self, folder: Folder, survey: Survey, earlier: Histor
     and (folder.path == top or stay.there_by >= @arrival(parent(folder.path), survey.finished))
     and stay.there_by >= earlier.safe_arrival(folder, survey.finished)
     and stay.last_seen == survey.started
-    and (folder.path == top
+    and ((folder.path == top and earlier.surveyed is none)
       or earlier.is_newcomer(folder)
-      or earlier.has_trips_in(stay, folder, survey.finished))
+      or earlier.is_carried_on(stay, folder, @parent_arrival(folder.path), survey.finished))
 }
 
 // The same for a file.
@@ -105,6 +129,9 @@ spec fn History.has_file(self, file: File, survey: Survey, earlier: History) -> 
     and stay.gone_by is none
     and stay.there_by >= @arrival(parent(file.path), survey.finished)
     and stay.there_by >= earlier.safe_file_arrival(file, survey.finished)
+    and (earlier.untouched_stay(file) is not some(was)
+      or @parent_arrival(file.path) > was.there_by
+      or stay == Stay { ..was, last_seen: survey.started })
 }
 
 // Whether every other folder is marked as gone, unless the survey couldn't look there.
@@ -139,7 +166,7 @@ proof fn folder_follows(
 
   path = survey.folders[index].path
   if path != above {
-    tree_paths.parent_skips_no_folder(above, path)
+    tree_paths.parent_skips_no_folder(path)
     if survey.folders[..index].find_where(folder => folder.path == parent(path)) is some(at) {
       folder_follows(history, survey, earlier, above, at)
     }
@@ -159,8 +186,50 @@ pub proof fn file_follows(
   claim history.last_stay(file.path) is some(stay)
     and stay.there_by >= history.arrival(folder.path, survey.finished)
 
-  tree_paths.parent_skips_no_folder(folder.path, file.path)
+  tree_paths.parent_skips_no_folder(file.path)
   if survey.folders.find_where(own => own.path == parent(file.path)) is some(at) {
     folder_follows(history, survey, earlier, folder.path, at)
+  }
+}
+
+// Whether no folder at or above `path` is a newcomer, and each had arrived by this time.
+pub spec fn History.had_folders_by(self, survey: Survey, path: Str, time: Moment) -> Bool {
+  @surveyed is not none and every folder in survey.folders {
+    if covers(folder.path, path) {
+      not @is_newcomer(folder) and @folders.get(folder.path) is some(was) and was.there_by <= time
+    }
+  }
+}
+
+// Then the survey makes the folder's arrival no later than that, however any of them was stamped.
+proof fn folder_stays(
+  history: History,
+  survey: Survey,
+  earlier: History,
+  path: Str,
+  time: Moment,
+  index: Int,
+) {
+  require survey.is_tree() and history.has_survey(survey, earlier)
+  require 0 <= index < survey.folders.size and covers(survey.folders[index].path, path)
+  require earlier.had_folders_by(survey, path, time)
+  claim history.folders.get(survey.folders[index].path) is some(stay) and stay.there_by <= time
+  decreases index
+
+  above = parent(survey.folders[index].path)
+  if survey.folders[..index].find_where(folder => folder.path == above) is some(at) {
+    folder_stays(history, survey, earlier, path, time, at)
+  }
+}
+
+// And an untouched file below them keeps its stay.
+pub proof fn file_stays(history: History, survey: Survey, earlier: History, file: File, was: Stay) {
+  require survey.is_tree() and history.has_survey(survey, earlier)
+  require survey.files.has(file) and earlier.untouched_stay(file) == was
+  require earlier.had_folders_by(survey, file.path, was.there_by)
+  claim history.last_stay(file.path) == Stay { ..was, last_seen: survey.started }
+
+  if survey.folders.find_where(own => own.path == parent(file.path)) is some(at) {
+    folder_stays(history, survey, earlier, file.path, was.there_by, at)
   }
 }

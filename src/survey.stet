@@ -65,6 +65,25 @@ spec fn are_in_folders(files: [File], folders: [Folder]) -> Bool {
   }
 }
 
+// Every folder above a listed one is listed too.
+pub proof fn lists_all_above(survey: Survey, index: Int) {
+  require survey.is_tree() and 0 <= index < survey.folders.size
+  claim every above: Text {
+    if tree_paths.covers(above, survey.folders[index].path) {
+      survey.folders.any(folder => folder.path == above)
+    }
+  }
+
+  decreases index
+
+  path = survey.folders[index].path
+  tree_paths.parent_skips_no_folder(path)
+  if survey.folders[..index].find_where(folder => folder.path == tree_paths.parent(path))
+      is some(at) {
+    lists_all_above(survey, at)
+  }
+}
+
 fn path_of(entry: WalkEntry) -> Text {
   "{tree_paths.top}{system.decode_file_name(entry.relative_path)}"
 }

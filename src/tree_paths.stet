@@ -26,9 +26,10 @@ pub fn parent(path: Str) -> Str {
 }
 
 // Going up from parent to parent leaves out no folder.
-pub proof fn parent_skips_no_folder(folder: Str, path: Str) {
-  require covers(folder, path) and folder != path
-  claim covers(folder, parent(path))
+pub proof fn parent_skips_no_folder(path: Str) {
+  claim every folder: Text {
+    if covers(folder, path) and folder != path { covers(folder, parent(path)) }
+  }
 }
 
 // Returns the folders that a file is in, from the top down.
