@@ -8,12 +8,9 @@
   which is the safer answer, and what `find -newer` does.
 - **What does a restore use?** Taken as the latest full run and every run since, with later copies
   replacing earlier ones and nothing deleted. A log with no full run is refused.
-- **Should every busy folder be suspected of having been away during a run?** Here it isn't, if the
-  last thing to stamp it was gaining or losing an entry, since nearly every file would then be in
-  doubt. This is a gap in rules 1 and 2, with the others that README.md lists as taken on trust. A
-  folder whose last stamp may be a rename is suspected, which raises false alarms after `rsync -a`.
-- **Should the top of the tree be suspected too?** Here it never is, so a tree that was moved aside
-  during a run passes as safe. Otherwise a `chmod` of the top would put every file in doubt.
+- **Where does a trip's span begin if the last survey couldn't read the folder?** Taken as the start
+  of the last survey that found it, so locking and unlocking a folder between runs raises no alarm.
+  If an older history doesn't say which survey that was, the span takes in every earlier run.
 - **How short is a short list?** Ten folders, unless the user gives another number.
 
 ## Rules that must always hold
@@ -25,6 +22,13 @@
 5. What couldn't be read is never passed over in silence.
 6. A survey changes nothing in the tree that it looks at.
 7. Earlier surveys aren't lost to a crash, or to another survey at the same time.
+8. A change to a folder's mode or date raises no alarm, unless a run that can reach its files
+   started within the span of the trip that its stamps allow.
+9. If a folder's stamps allow that it was away when such a run started, none of its files within
+   reach passes as safe until a run after the span, or tonight's, copies it.
+
+Rules 1, 2 and 9 have two limits, which the owner has accepted. The top of the tree isn't suspected,
+and nor is a folder that leaves, returns and then gains or loses an entry, all between two surveys.
 
 ## Other rules
 - A move is one inside the tree. A file or folder that comes from outside counts as an old date, as
@@ -49,3 +53,5 @@
   newline, a history that's damaged or of another tree, a history file that's a symbolic link, and a
   clock that has gone back since the previous survey.
 - What left the tree before the latest full run is dropped from the history.
+- A folder's trips are kept for as long as it stays at its path, even past a full run, since that
+  run's line may yet be corrected. Each takes some 20 bytes, however many files are below it.
