@@ -2,7 +2,7 @@
 import ./absences { Absence, Absences, is_doubted, may_have_missed, settled_by }
 import ./backup { Backup }
 import ./clocks
-import ./history { History, Stay, Trip, file_follows, file_stays }
+import ./history { History, Origin, Stay, Trip, file_follows, file_stays }
 import ./restore { Holding }
 import ./survey { File, Folder, Survey, lists_all_above }
 import ./tree_paths
@@ -44,32 +44,36 @@ fn latest_stay(history: History, path: Str) -> read Stay {
   stays_at(history, path).last() else panic("a surveyed file has a stay")
 }
 
-// `absences` are those of a file below the folder.
-fn folder_settled_by(history: History, folder: Str, absences: [Absence]) -> Moment {
-  own = absences.filter(absence => folder.starts_with(absence.folder))
-  settled_by(history.folders[folder].there_by, own)
-}
+// How and when a folder last came to its path, counting the absences that matter to one file.
+data Placement { path: Text, origin: Origin, there_by: Moment }
 
 // Returns the folders above a file that may have come to their paths after it was last touched,
 // outermost first.
-fn later_folders(history: History, file: File, absences: [Absence]) -> List<Text> {
-  var folders = List<Text>(), folder = tree_paths.parent(file.path)
-  while folder != "" and folder_settled_by(history, folder, absences) > file.changed {
-    folders.push(folder)
-    folder = tree_paths.parent(folder)
+fn later_folders(history: History, file: File, absences: [Absence]) -> List<Placement> {
+  var back_by = Map<Text, Moment>()
+  for absence in absences {
+    edit latest = back_by.get_or_insert(absence.folder, absence.back_by)
+    latest = max(latest, absence.back_by)
   }
 
-  folders.reversed()
+  var folders = List<Placement>(), there_by = file.changed
+  for path in tree_paths.folders_above(file.path) {
+    stay = history.folders[path]
+    there_by = max(max(there_by, stay.there_by), back_by.get(path) else there_by)
+    origin: Origin = if back_by.has(path) { :unknown } else { stay.origin }
+    if there_by > file.changed { folders.push(Placement { path, origin, there_by }) }
+  }
+
+  folders
 }
 
-// Finds the folder whose move brought a file here, and that hasn't been absent since. Where the
-// file's old path is known, a move only counts if it accounts for that.
-fn moved_folder(history: History, file: File, absences: [Absence], old_path: Str?) -> Evidence? {
-  for folder in later_folders(history, file, absences) {
-    :moved(from) = history.folders[folder].origin else continue
-    if absences.any(absence => absence.folder == folder) { continue }
-    if old_path is none or old_path == "{from}{file.path[folder.size..]}" {
-      return :folder_moved(from, folder)
+// Finds the folder whose move brought a file here. Where the file's old path is known, a move only
+// counts if it accounts for that.
+fn moved_folder(folders: [Placement], file: File, old_path: Str?) -> Evidence? {
+  for folder in folders {
+    :moved(from) = folder.origin else continue
+    if old_path is none or old_path == "{from}{file.path[folder.path.size..]}" {
+      return :folder_moved(from, folder.path)
     }
   }
 
@@ -78,11 +82,11 @@ fn moved_folder(history: History, file: File, absences: [Absence], old_path: Str
 
 // Explains a file that a run would have copied, if only its folder was known to be in place.
 fn trace_folder(history: History, file: File, absences: [Absence], stay: Stay) -> Evidence {
-  if moved_folder(history, file, absences, none) is some(evidence) { return evidence }
-  (folders, there_by) =
-    (later_folders(history, file, absences), settled_by(stay.there_by, absences))
-  folder = folders.first_where(path => folder_settled_by(history, path, absences) >= there_by)
-    else return :slow_disk_clock
+  folders = later_folders(history, file, absences)
+  if moved_folder(folders, file, none) is some(evidence) { return evidence }
+  there_by = settled_by(stay.there_by, absences)
+  folder =
+    folders.first_where(later => later.there_by >= there_by)?.path else return :slow_disk_clock
   was_elsewhere = stay.origin is :appeared(after) and file.changed < after
   if was_elsewhere { :folder_brought_in(folder) } else { :folder_unseen(folder, there_by) }
 }
@@ -99,7 +103,7 @@ fn explain(
   stay = latest_stay(history, file.path)
   if holding is :lookalike { return :touched(settled_by(stay.latest_start(), absences)) }
   if stay.origin is :moved(from) {
-    return moved_folder(history, file, absences, from) else :file_moved(from)
+    return moved_folder(later_folders(history, file, absences), file, from) else :file_moved(from)
   }
 
   modified = file.version.modified
