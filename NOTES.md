@@ -8,9 +8,10 @@
   which is the safer answer, and what `find -newer` does.
 - **What does a restore use?** Taken as the latest full run and every run since, with later copies
   replacing earlier ones and nothing deleted. A log with no full run is refused.
-- **Where does a trip's span begin if the last survey couldn't read the folder?** Taken as the start
-  of the last survey that found it, so locking and unlocking a folder between runs raises no alarm.
-  If an older history doesn't say which survey that was, the span takes in every earlier run.
+- **Was a file left out if the run started within the span of its folder's trip?** The run can't
+  reach a path that's off its list, so the trip doesn't matter, and a file that both surveys found
+  untouched is taken as left out. It isn't if another run in that span can reach it, or if it's new
+  or touched since the earlier survey. It's at risk either way, and only the cause differs.
 - **How short is a short list?** Ten folders, unless the user gives another number.
 
 ## Rules that must always hold
@@ -26,6 +27,11 @@
    started within the span of the trip that its stamps allow.
 9. If a folder's stamps allow that it was away when such a run started, none of its files within
    reach passes as safe until a run after the span, or tonight's, copies it.
+10. A run with a list protects no path that's off the list, and no file that arrived or was touched
+    after the run started.
+11. `--files-only` prints exactly the files at risk.
+12. Once that output is logged as a later extra run, with nothing else changed, no surveyed file is
+    at risk.
 
 Rules 1, 2 and 9 have two limits, which the owner has accepted. The top of the tree isn't suspected,
 and nor is a folder that leaves, returns and then gains or loses an entry, all between two surveys.
@@ -55,3 +61,11 @@ and nor is a folder that leaves, returns and then gains or loses an entry, all b
 - What left the tree before the latest full run is dropped from the history.
 - A folder's trips are kept for as long as it stays at its path, even past a full run, since that
   run's line may yet be corrected. Each takes some 20 bytes, however many files are below it.
+- If the last survey couldn't read a folder, and an older history doesn't say which survey last
+  found it, its trip's span takes in every earlier run.
+- Spaces around a list's name in the log are dropped, as they are around a folder's. A list that's a
+  link out of the `--lists` folder counts as unreadable.
+- A file that a run's list lacks, but that isn't known to have been there, has its usual cause. If
+  its folder may have come after the run, and no move was seen, that's an old date. The list shows
+  that the run made no copy, so that run doesn't put the file in doubt.
+- A file stops counting as left out once a later run has probably copied it, even if it's in doubt.
