@@ -10,7 +10,7 @@ import ./proposal
 import ./report
 import ./run_log { BadLine }
 import ./survey { Survey }
-import ./tree_paths { covers }
+import ./tree_paths { FilePath, covers }
 
 // Finds the files that a date-based incremental backup will skip.
 data Options {
@@ -20,7 +20,8 @@ data Options {
   history: cli.File,                 // where earlier surveys are kept, outside the tree
   max_folders: proposal.Limit = 10,  // propose at most this many folders
   folders_only: Bool,                // print just the proposed folders, one on each line
-}
+  files_only: Bool,                  // print just the files at risk, each ending in a NUL
+} where not (folders_only and files_only), "give --folders-only or --files-only, but not both"
 
 Options is cli.Cli {
   tree as "TREE", runs as "--runs FILE", history as "--history FOLDER"
@@ -98,6 +99,14 @@ spec fn cover_the_risks(
     }
 }
 
+// Whether these are the paths of just the files that aren't safe.
+spec fn are_the_risks(paths: [FilePath], backup: Backup, fresh: Survey, history: History) -> Bool {
+  (every file in fresh.files { is_safe(backup, history, file) or paths.has(file.path) })
+    and every path in paths {
+      fresh.files.any(file => file.path == path and not is_safe(backup, history, file))
+    }
+}
+
 spec fn right_outcome(backup: Backup, fresh: Survey, history: History) -> Outcome {
   if fresh.unread.size > 0 { return :incomplete }
   if every file in fresh.files { is_safe(backup, history, file) } { :all_safe } else { :at_risk }
@@ -119,7 +128,7 @@ fn run(options: Options) -> Outcome {
     tree == options.tree.path() and folder == options.history.path()
   }
 
-  // Every surveyed file counts toward the outcome, the list and the report.
+  // Every surveyed file counts toward the outcome, the lists and the report.
   claim if succeeds {
     any Backup.new(_) returned backup {
       any record_survey(_, _, _) returned (fresh, history) {
@@ -136,6 +145,14 @@ fn run(options: Options) -> Outcome {
     }
   }
 
+  claim before report.file_list(paths) {
+    any Backup.new(_) returned backup {
+      any record_survey(_, _, _) returned (fresh, history) {
+        are_the_risks(paths, backup, fresh, history)
+      }
+    }
+  }
+
   claim before report.write(_, shown, _, found, folders) {
     any Backup.new(_) returned backup {
       any record_survey(_, _, _) returned (fresh, history) {
@@ -146,10 +163,12 @@ fn run(options: Options) -> Outcome {
     }
   }
 
-  // One of those two is printed, whole.
+  // One of those three is printed, whole.
   claim if succeeds {
     if options.folders_only {
       any report.folder_list(_) returned list { io.printed() == list }
+    } else if options.files_only {
+      any report.file_list(_) returned list { io.printed() == list }
     } else {
       any report.write(_, _, _, _, _) returned text { io.printed() == text.bytes }
     }
@@ -159,16 +178,22 @@ fn run(options: Options) -> Outcome {
   (fresh, history) = record_survey(options.tree.path(), options.history.path(), backup.full_run)
   found = findings.assess(backup, history, fresh.files, fresh.finished)
   at_risk = found.at_risk.map(risk => risk.file.path)
-  folders = proposal.propose(fresh.files, at_risk, options.max_folders)
 
-  if options.folders_only {
+  if options.folders_only or options.files_only {
     for unread in fresh.unread {
       Log.line("backup-misses: couldn't read {unread.path}: {unread.reason}")
     }
+  }
 
-    io.with_stdout(print => print(report.folder_list(folders)))
+  if options.files_only {
+    io.with_stdout(print => print(report.file_list(at_risk)))
   } else {
-    io.with_stdout(print => print(report.write(history.root, fresh, backup, found, folders)))
+    folders = proposal.propose(fresh.files, at_risk, options.max_folders)
+    if options.folders_only {
+      io.with_stdout(print => print(report.folder_list(folders)))
+    } else {
+      io.with_stdout(print => print(report.write(history.root, fresh, backup, found, folders)))
+    }
   }
 
   if not fresh.unread.is_empty() { return :incomplete }

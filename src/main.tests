@@ -9,6 +9,7 @@ import system { FileTime }
 
 const command = "tree --runs runs --history history"
 const list_command = "tree --runs runs --history history --folders-only"
+const files_command = "tree --runs runs --history history --files-only"
 
 fn log_run(kind: Str) {
   wait(1m)
@@ -75,6 +76,9 @@ test "a missing, an outdated and a doubtful file each get a folder and exit code
       "Folders to copy again (1):\n  ./lot/  (1 file, 1 B, 1 at risk)\n"
     )
     expect run_command(list_command) == CommandResult { exit_code: 1, stdout: "./lot/\n" }
+
+    name = if status == "missing" { "z" } else { "x" }
+    expect run_command(files_command) == CommandResult { exit_code: 1, stdout: "./lot/{name}\0" }
   })
 }
 
@@ -92,6 +96,7 @@ test "a file that's dated in the future is listed, with no folder and exit code 
     report = run_command(command)
     expect report.exit_code == 0 and report.stdout.contains("over and over (1):\n  ./lot/x  (until")
     expect run_command(list_command) == CommandResult {}
+    expect run_command(files_command) == CommandResult {}
   })
 }
 
@@ -99,7 +104,7 @@ test "a folder that can't be read makes the survey incomplete" with scenarios {
   with_tree(() => {
     main_host().run_function(() => file_details.chmod("tree/lot", 0))
     expect run_command(command).stdout.contains("THE SURVEY IS INCOMPLETE")
-    expect run_command(list_command) == CommandResult {
+    expect run_command(each(list_command, files_command)) == CommandResult {
       exit_code: 3,
       stderr: "backup-misses: couldn't read ./lot: \"access is denied\"\n",
     }
@@ -122,6 +127,8 @@ test "each mistake is refused, and the history is left as it was" with scenarios
     expect run_command("tree/lot --runs runs --history history")
       == refusal("the history in history is of another tree, /here/tree")
     expect run_command("{command} --max-folders 0").exit_code == 2
+    both = run_command("{files_command} --folders-only")
+    expect both.exit_code == 2 and both.stdout == "" and both.stderr.contains("but not both")
     expect read_file_bytes("history/surveys") == before
 
     write_file("history/surveys", "garbage")

@@ -6,6 +6,7 @@ import ./backup { Backup }
 import ./findings { Cause, Evidence, Findings, Risk }
 import ./proposal
 import ./survey { File, Survey, Unread }
+import ./tree_paths { FilePath }
 
 // Writes as \xNN each byte of a name that isn't UTF-8, or that could disturb the terminal.
 fn printable(path: Str) -> Text {
@@ -132,4 +133,9 @@ pub fn write(
 // A line for each folder, with the exact bytes of its name, for another program to read.
 pub fn folder_list(folders: [proposal.Folder]) -> List<u8> {
   folders.flat_map(folder => system.raw_name_bytes("{folder.path}\n"))
+}
+
+// Each path's exact bytes and a NUL, in byte order. Text sorts otherwise if a name isn't UTF-8.
+pub fn file_list(paths: [FilePath]) -> List<u8> {
+  paths.map(path => system.raw_name_bytes(path)).sorted().flat_map(name => name + [0])
 }

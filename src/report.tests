@@ -65,6 +65,13 @@ test "so does one whose name looks like part of the log" {
   expect_round_trip(each(" b ", "b\r", "#", "b\n1970-01-01T00:00:00Z full", "\u{10fefc}").bytes)
 }
 
+test "the files at risk are printed with their exact bytes, in byte order" {
+  latin = system.decode_file_name([0xb5])
+  expect file_list(["./ü", "./{latin}", "./a/b", "./a.b\n", "./a"])
+    == concat(["./a\0./a.b\n\0./a/b\0./", [0xb5], "\0./ü\0"])
+  expect file_list([]).is_empty()
+}
+
 expect span(599.9s) == "10m 0s"
 expect span(3h + 5m) == "3h 5m"
 expect size(i128(Int.max_value()) * 2) == "18446744073709551614 B"
