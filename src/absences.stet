@@ -2,16 +2,25 @@
 // that can reach the file in question.
 import ./backup { Backup, Run }
 import ./history { History, Trip }
+import ./run_lists { Listed }
 import ./tree_paths { FilePath, covers, is_within }
 
 // The folder may have been away when a run started. Only a copy from after `back_by` is sure.
 pub data Absence { folder: Text, back_by: Moment }
 
-// For each part of the tree that a run may have missed, the latest return of each folder that may
-// have taken it away. So a file costs a lookup for each folder above it, however many trips it has.
-pub type Absences { by_part: Map<Text, Map<Text, Moment>> }
+// A folder's absence from a run that can reach only these paths.
+data ListedAbsence { paths: Listed, back_by: Moment }
+
+pub type Absences {
+  // For each part of the tree that a run with no list may have missed, the latest return of each
+  // folder that may have taken it away. So those runs cost a file a lookup for each folder above
+  // it.
+  by_part: Map<Text, Map<Text, Moment>> = Map(),
+  listed: Map<Text, List<ListedAbsence>> = Map(),  // by the folder that may have been away
+}
 
 spec fn can_reach(run: Run, path: Str) -> Bool {
+  if run.list is some(listed) { return listed.has(path) }
   run.scope is not :folder(folder) or covers(folder, path)
 }
 
@@ -33,13 +42,25 @@ pub spec fn is_doubted(backup: Backup, history: History, path: Str, copied: Mome
 }
 
 pub spec fn Absences.doubts(self, path: Str, copied: Moment) -> Bool {
+  @doubts_by_part(path, copied) or @doubts_by_list(path, copied)
+}
+
+spec fn Absences.doubts_by_part(self, path: Str, copied: Moment) -> Bool {
   any part, folders in @by_part {
     covers(part, path) and any _, back_by in folders { copied <= back_by }
   }
 }
 
+spec fn Absences.doubts_by_list(self, path: Str, copied: Moment) -> Bool {
+  any folder, absences in @listed {
+    covers(folder, path)
+      and any absence in absences { absence.paths.has(path) and copied <= absence.back_by }
+  }
+}
+
 // Returns as much of the folder as the run can reach.
 fn part_in_reach(folder: Str, run: Run) -> Str? {
+  require run.list is none
   claim every path: Text {
     (result is some(part) and covers(part, path)) == (covers(folder, path) and can_reach(run, path))
   }
@@ -59,6 +80,16 @@ fn Absences.add(edit self, part: Str, folder: Str, back_by: Moment) {
   folders[folder] = max(back_by, folders.get(folder) else back_by)
 }
 
+fn Absences.add_listed(edit self, folder: Str, absence: ListedAbsence) {
+  claim every path: Text, copied: Moment {
+    @doubts(path, copied)
+      == ((old self).doubts(path, copied)
+        or (covers(folder, path) and absence.paths.has(path) and copied <= absence.back_by))
+  }
+
+  @listed.get_or_insert(folder, []).push(absence)
+}
+
 fn Absences.add_trip(edit self, folder: Str, trip: Trip, backup: Backup) {
   claim every path: Text, copied: Moment {
     @doubts(path, copied)
@@ -75,7 +106,11 @@ fn Absences.add_trip(edit self, folder: Str, trip: Trip, backup: Backup) {
             and any done in runs[..index] { can_reach(done, path) }))
     }
 
-    if part_in_reach(folder, run) is some(part) { @add(part, folder, trip.back_by) }
+    if run.list is some(paths) {
+      @add_listed(folder, ListedAbsence { paths, back_by: trip.back_by })
+    } else if part_in_reach(folder, run) is some(part) {
+      @add(part, folder, trip.back_by)
+    }
   }
 }
 
@@ -84,7 +119,7 @@ pub fn Absences.new(backup: Backup, history: History) -> Absences {
     result.doubts(path, copied) == is_doubted(backup, history, path, copied)
   }
 
-  var absences = Absences { by_part: Map() }
+  var absences = Absences {}
   for folder, stay in history.folders {
     invariant every path: Text, copied: Moment {
       absences.doubts(path, copied) == any done, its in history.folders {
@@ -113,14 +148,22 @@ fn Absences.of_part(self, part: Str) -> List<Absence> {
   folders.map((folder, back_by) => Absence { folder, back_by })
 }
 
+fn Absences.listing(self, path: Str, folder: Str) -> List<Absence> {
+  absences = @listed.get(folder) else return []
+  absences
+    .filter(absence => absence.paths.has(path))
+    .map(absence => Absence { folder, back_by: absence.back_by })
+}
+
 // Returns those that matter to a file.
 pub fn Absences.above(self, path: FilePath) -> List<Absence> {
   claim every copied: Moment {
     result.any(absence => copied <= absence.back_by) == @doubts(path, copied)
   }
 
-  if @by_part.is_empty() { return [] }
-  tree_paths.folders_above(path).flat_map(part => @of_part(part))
+  if @by_part.is_empty() and @listed.is_empty() { return [] }
+  folders = tree_paths.folders_above(path)
+  folders.flat_map(part => @of_part(part)) + folders.flat_map(folder => @listing(path, folder))
 }
 
 // Returns the time after which runs surely found something that arrived by `there_by`.

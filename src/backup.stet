@@ -1,17 +1,25 @@
 // The runs that a restore would use, and what each of them copies.
 import ./run_log { Entry }
+import ./run_lists { Listed }
 
-pub type Scope = everything | modified_after(Moment) | folder(Text)
+// What a run should copy. An extra run has no such duty.
+pub type Scope = everything | modified_after(Moment) | folder(Text) | nothing
 
-pub data Run { started: Moment, scope: Scope }
+// A run with a list copied just what's on that, whatever its scope.
+pub data Run { started: Moment, scope: Scope, list: Listed? }
 
-// Whether the run copies a file that's at this path, with this date, when it starts.
-pub fn Run.selects(self, path: Str, modified: Moment) -> Bool {
-  match @scope {
+fn Scope.includes(self, path: Str, modified: Moment) -> Bool {
+  match self {
     :everything => true
     :modified_after(cutoff) => modified > cutoff
     :folder(folder) => path.starts_with(folder)
+    :nothing => false
   }
+}
+
+// Whether the run copies a file that's at this path, with this date, when it starts.
+pub fn Run.selects(self, path: Str, modified: Moment) -> Bool {
+  if @list is some(listed) { listed.has(path) } else { @scope.includes(path, modified) }
 }
 
 pub type Backup {
@@ -27,32 +35,58 @@ pub data NoFullRun {}
 
 // Whether a full or an incremental run started at this time.
 spec fn has_backup_at(log: [Entry], time: Moment) -> Bool {
-  any entry in log { entry.kind is not :recopy(_) and entry.started == time }
+  any entry in log { entry.kind is :full | :incremental and entry.started == time }
 }
 
 // Whether the run copies just what this entry of the log says that it did. An incremental run
 // reaches back to the backup before it, and no further.
-spec fn is_as_logged(run: Run, entry: Entry, log: [Entry]) -> Bool {
-  run.started == entry.started and match entry.kind {
+spec fn is_as_logged(run: Run, entry: Entry, log: [Entry], lists: Map<Text, Listed>) -> Bool {
+  has_its_list = match entry.list {
+    some(name) =>
+      lists.get(name) is some(listed) and run.list is some(own) and identical(own, listed)
+    none => run.list is none
+  }
+
+  run.started == entry.started and has_its_list and match entry.kind {
     :full => run.scope is :everything
+    :extra => run.scope is :nothing
     :recopy(logged) => run.scope is :folder(folder) and folder == logged
     :incremental => run.scope is :modified_after(cutoff)
       and cutoff <= run.started
       and has_backup_at(log, cutoff)
       and every other in log {
-        other.kind is :recopy(_) or not (cutoff < other.started < run.started)
+        other.kind is :recopy(_) | :extra or not (cutoff < other.started < run.started)
       }
   }
 }
 
-// The log may be in any order.
-pub fn Backup.new(log: [Entry]) -> Backup {
+fn latest_full_run(log: [Entry]) -> Moment {
+  log.filter(entry => entry.kind is :full).map(entry => entry.started).max() else fail NoFullRun {}
+}
+
+// Returns the names of the lists from the latest full run on. Earlier ones may have been deleted.
+pub fn lists_in_use(log: [Entry]) -> List<Text> {
+  claim if succeeds {
+    every name: Text {
+      result.has(name) == any entry in log {
+        entry.list == name
+          and not log.any(full => full.kind is :full and full.started > entry.started)
+      }
+    }
+  }
+
+  full_run = latest_full_run(log)
+  log.filter(entry => entry.started >= full_run).filter_map(entry => entry.list)
+}
+
+// The log may be in any order. `lists` has those that are in use, by name.
+pub fn Backup.new(log: [Entry], lists: Map<Text, Listed> = Map()) -> Backup {
   claim fails == not log.any(entry => entry.kind is :full)
 
   // No run is made up, or taken to copy more or less than it did.
   claim if succeeds {
     every run in result.runs {
-      any entry in log { is_as_logged(run, entry, log) }
+      any entry in log { is_as_logged(run, entry, log, lists) }
     }
   }
 
@@ -63,17 +97,18 @@ pub fn Backup.new(log: [Entry]) -> Backup {
 
   claim if succeeds {
     every entry in log {
-      entry.started < result.full_run or any run in result.runs { is_as_logged(run, entry, log) }
+      entry.started < result.full_run
+        or any run in result.runs { is_as_logged(run, entry, log, lists) }
     }
   }
 
-  // Tonight's run reaches back to a backup, and not just to a folder that was copied again.
+  // Tonight's run reaches back to a backup, and not just to something that was copied again.
   claim if succeeds { has_backup_at(log, result.cutoff) }
 
   // No run is overlooked, which would make tonight's seem to reach further back than it does.
   claim if succeeds {
     every entry in log {
-      if entry.kind is not :recopy(_) { entry.started <= result.cutoff }
+      if entry.kind is :full | :incremental { entry.started <= result.cutoff }
     }
   }
 
@@ -86,9 +121,7 @@ pub fn Backup.new(log: [Entry]) -> Backup {
     }
   }
 
-  full_run = log.filter(entry => entry.kind is :full).map(entry => entry.started).max()
-    else fail NoFullRun {}
-
+  full_run = latest_full_run(log)
   ordered = log.filter(entry => entry.started >= full_run).sorted_by(entry => entry.started)
 
   var runs = List<Run>(), cutoff = full_run
@@ -96,19 +129,20 @@ pub fn Backup.new(log: [Entry]) -> Backup {
     invariant runs.size == index and every i in 0..index { runs[i].started == ordered[i].started }
     invariant full_run <= cutoff and every i in index..ordered.size { cutoff <= ordered[i].started }
     invariant every i in 0..index {
-      ordered[i].kind is :recopy(_) or ordered[i].started <= cutoff
+      ordered[i].kind is :recopy(_) | :extra or ordered[i].started <= cutoff
     }
 
     invariant has_backup_at(log, cutoff)
-    invariant every i in 0..index { is_as_logged(runs[i], ordered[i], log) }
+    invariant every i in 0..index { is_as_logged(runs[i], ordered[i], log, lists) }
 
     scope: Scope = match entry.kind {
       :full => :everything
       :incremental => :modified_after(cutoff)
       :recopy(folder) => :folder(folder)
+      :extra => :nothing
     }
 
-    runs.push(Run { started: entry.started, scope })
+    runs.push(Run { started: entry.started, scope, list: entry.list.map(name => lists[name]) })
     if entry.kind is :incremental { cutoff = entry.started }
   }
 

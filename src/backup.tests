@@ -33,3 +33,25 @@ test "there's no restore without a full run" {
   expect Backup([]) fails NoFullRun {}
   expect Backup([Entry { started: at(1), kind: :incremental }]) fails NoFullRun {}
 }
+
+fn listed_log() -> List<Entry> {
+  [
+    Entry { started: at(400), kind: :extra, list: "by hand" },
+    Entry { started: at(300), kind: :incremental, list: "monday" },
+    Entry { started: at(200), kind: :extra, list: "tie" },
+    Entry { started: at(200), kind: :full, list: "sunday" },
+    Entry { started: at(199), kind: :extra, list: "deleted" },
+  ]
+}
+
+expect lists_in_use(listed_log()) == ["by hand", "monday", "tie", "sunday"]
+
+test "a run with a list copies just that, and an extra one doesn't move the cutoff" {
+  lists =
+    Map.of(lists_in_use(listed_log()), name => (name, Frozen.of(Set.of(["./{name}", "./a/"]))))
+  backup = Backup(listed_log(), lists)
+  expect backup.cutoff == at(300)
+  expect backup.copied_between("./monday", at(0), from: at(299), until: at(300))
+  expect not backup.copied_between("./monday", at(0), from: at(300), until: at(999))
+  expect not backup.copied_between("./a/x", at(250), from: at(0), until: at(999))
+}

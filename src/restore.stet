@@ -11,10 +11,13 @@ pub type Holding =
 
 // The run copied the file, unless a trip had taken it away.
 pub spec fn is_copy(run: Run, path: Str, stay: Stay) -> Bool {
-  stay.there_by < run.started <= stay.last_seen and match run.scope {
+  if not (stay.there_by < run.started <= stay.last_seen) { return false }
+  if run.list is some(listed) { return listed.has(path) }
+  match run.scope {
     :everything => true
     :modified_after(cutoff) => cutoff < stay.version.modified
     :folder(folder) => path.starts_with(folder)
+    :nothing => false
   }
 }
 

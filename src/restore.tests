@@ -115,3 +115,29 @@ test "a folder that takes over another's path and inode number doesn't take over
   expect site.tree.nodes["./a/"].inode == inode and site.truly_missed() == ["./a/z"]
   expect held(edit site, "./a/z") == :nothing
 }
+
+test "a list protects no file that arrived or was touched after its run" {
+  var site = Site(["./a/x", "./b/x"])
+  _ = site.survey()
+  site.run_listed(each(:full, :incremental, :extra), ["./a/x"])
+  expect held(edit site, "./a/x") == :current
+  match each(0..3) {
+    0 => site.tree.chmod("./a/x")
+    1 => site.tree.move("./b/x", "./a/x")
+    else => site.tree.move("./b/", "./a/")
+  }
+
+  expect held(edit site, "./a/x") != :current
+}
+
+test "a trip during a run with a list puts just the listed files in doubt" {
+  var site = Site(["./a/x", "./a/y", "./b/z"])
+  _ = site.survey()
+  site.run_listed(each(:incremental, :extra), ["./a/", "./a/x", "./b/z"])
+  for folder in ["./a/", "./"] { site.tree.chmod(folder) }
+  expect held(edit site, "./a/x") == :lookalike
+  expect held(edit site, "./a/y") == :current and held(edit site, "./b/z") == :current
+
+  site.run_listed(:extra, ["./a/x"])
+  expect held(edit site, "./a/x") == :current
+}

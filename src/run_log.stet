@@ -11,8 +11,10 @@ pub type Kind =
   | full
   | incremental
   | recopy(folder: Text)  // one folder was copied again, whatever its files' dates
+  | extra                 // some files were copied again, which its list names
 
-pub data Entry { started: Moment, kind: Kind }
+// `list` is the name of the list of what the run really copied.
+pub data Entry { started: Moment, kind: Kind, list: Text? = none }
 
 pub table Problem | message: Str {
   bad_time        | "expected a time with its offset, such as 2027-01-04T22:00:00+01:00"

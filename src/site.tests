@@ -1,6 +1,7 @@
 // A tree with a backup that really copies, so that tests can compare the model with the truth.
 import ./backup { Backup }
 import ./history { History }
+import ./run_lists { Listed }
 import ./run_log { Entry, Kind }
 import ./survey { Survey }
 import ./world { Node, World }
@@ -9,6 +10,7 @@ pub data Site {
   tree: World,
   history: History = History { root: "/tree" },
   log: List<Entry> = [],
+  lists: Map<Text, Listed> = Map(),
   copies: Map<Text, Moment> = Map(),  // the contents that a restore would put at each path
   previous_run: Moment = Moment.epoch(),
 }
@@ -45,6 +47,17 @@ pub fn Site.recopy(edit self, folder: Str) {
   @run(:recopy(folder), (path, _) => path.starts_with(folder))
 }
 
+// Copies just these paths, and logs the run with them as its list.
+pub fn Site.run_listed(edit self, kind: Kind, paths: [Text]) {
+  if kind is :full { @copies = Map() }
+  @run(kind, (path, _) => paths.has(path))
+  if kind is not :extra { @previous_run = @tree.now }
+
+  name = "{@log.size}"
+  @log[@log.size - 1].list = name
+  @lists[name] = Frozen.of(Set.of(paths))
+}
+
 pub fn Site.survey(edit self, locked: Str? = none) -> Survey {
   found = @tree.survey(locked)
   @history.add(found)
@@ -52,7 +65,7 @@ pub fn Site.survey(edit self, locked: Str? = none) -> Survey {
   found
 }
 
-pub fn Site.backup(self) -> Backup { Backup(@log) }
+pub fn Site.backup(self) -> Backup { Backup(@log, @lists) }
 
 // Returns the files that a restore would get wrong after one more incremental run, in order.
 pub fn Site.truly_missed(self) -> List<Text> {
