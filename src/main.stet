@@ -1,13 +1,14 @@
-// backup-misses TREE --runs FILE --history FOLDER
+// backup-misses TREE --runs FILE --history FOLDER [--lists FOLDER]
 import cli
 import io
 import system
-import ./backup { Backup, NoFullRun }
+import ./backup { Backup, NoFullRun, lists_in_use }
 import ./findings { is_safe }
 import ./history { ClockWentBack, History }
 import ./history_file { Unusable }
 import ./proposal
 import ./report
+import ./run_lists { BadList }
 import ./run_log { BadLine }
 import ./survey { Survey }
 import ./tree_paths { FilePath, covers }
@@ -15,16 +16,18 @@ import ./tree_paths { FilePath, covers }
 // Finds the files that a date-based incremental backup will skip.
 data Options {
   tree: cli.File,  // the folder that's backed up
-  // the backup's log, with a line for each run: TIME, TIME full or TIME copied FOLDER
+  // the backup's log, with a line for each run: TIME, TIME full, TIME copied FOLDER or
+  // TIME full|incremental|extra list NAME
   runs: cli.File,
   history: cli.File,                 // where earlier surveys are kept, outside the tree
+  lists: cli.File?,                  // the folder with the lists that the log names
   max_folders: proposal.Limit = 10,  // propose at most this many folders
   folders_only: Bool,                // print just the proposed folders, one on each line
   files_only: Bool,                  // print just the files at risk, each ending in a NUL
 } where not (folders_only and files_only), "give --folders-only or --files-only, but not both"
 
 Options is cli.Cli {
-  tree as "TREE", runs as "--runs FILE", history as "--history FOLDER"
+  tree as "TREE", runs as "--runs FILE", history as "--history FOLDER", lists as "--lists FOLDER"
 }
 
 table Outcome | exit_code: u8 {
@@ -115,8 +118,19 @@ spec fn right_outcome(backup: Backup, fresh: Survey, history: History) -> Outcom
 fn run(options: Options) -> Outcome {
   // There's one backup, made from the whole log, and one survey, which the other claims are about.
   claim Backup.new.calls.size <= 1 and record_survey.calls.size <= 1
-  claim before Backup.new(log) {
+  claim before Backup.new(log, _) {
     any run_log.parse(_, _) returned parsed { log == parsed }
+  }
+
+  // Its lists are those that were loaded, and only those in use are.
+  claim before Backup.new(_, lists) {
+    any run_lists.load(_, _) returned loaded { identical(lists, loaded) }
+  }
+
+  claim before run_lists.load(_, names) {
+    any run_log.parse(_, _) returned parsed {
+      any lists_in_use(log) returned in_use { log == parsed and names == in_use }
+    }
   }
 
   // They're the log, the tree and the history that the user named.
@@ -128,9 +142,12 @@ fn run(options: Options) -> Outcome {
     tree == options.tree.path() and folder == options.history.path()
   }
 
+  // A list that's refused leaves the history as it was.
+  claim before record_survey(_, _, _) { run_lists.load returned _ }
+
   // Every surveyed file counts toward the outcome, the lists and the report.
   claim if succeeds {
-    any Backup.new(_) returned backup {
+    any Backup.new(_, _) returned backup {
       any record_survey(_, _, _) returned (fresh, history) {
         result == right_outcome(backup, fresh, history)
       }
@@ -138,7 +155,7 @@ fn run(options: Options) -> Outcome {
   }
 
   claim before report.folder_list(folders) {
-    any Backup.new(_) returned backup {
+    any Backup.new(_, _) returned backup {
       any record_survey(_, _, _) returned (fresh, history) {
         cover_the_risks(folders, backup, fresh, history)
       }
@@ -146,7 +163,7 @@ fn run(options: Options) -> Outcome {
   }
 
   claim before report.file_list(paths) {
-    any Backup.new(_) returned backup {
+    any Backup.new(_, _) returned backup {
       any record_survey(_, _, _) returned (fresh, history) {
         are_the_risks(paths, backup, fresh, history)
       }
@@ -154,7 +171,7 @@ fn run(options: Options) -> Outcome {
   }
 
   claim before report.write(_, shown, _, found, folders) {
-    any Backup.new(_) returned backup {
+    any Backup.new(_, _) returned backup {
       any record_survey(_, _, _) returned (fresh, history) {
         shown == fresh
           and found.are_exact(backup, history, fresh.files, fresh.finished)
@@ -174,7 +191,8 @@ fn run(options: Options) -> Outcome {
     }
   }
 
-  backup = Backup(run_log.parse(io.read(options.runs.path()), Clock.now()))
+  entries = run_log.parse(io.read(options.runs.path()), Clock.now())
+  backup = Backup(entries, run_lists.load(options.lists?.path(), lists_in_use(entries)))
   (fresh, history) = record_survey(options.tree.path(), options.history.path(), backup.full_run)
   found = findings.assess(backup, history, fresh.files, fresh.finished)
   at_risk = found.at_risk.map(risk => risk.file.path)
@@ -213,6 +231,8 @@ fn main() -> u8 {
     message = match failure {
       io.Error(e) => "{e}"
       BadLine(bad) => "{runs}, line {bad.number}: {bad.problem.message}"
+      BadList { name, reason: :refused(problem) } => "list {name}: {problem.message}"
+      BadList { name, reason: :unreadable(e) } => "list {name} can't be read: {e}"
       NoFullRun(_) => "{runs} has no full run for a restore to start from. Add a line `TIME full`"
       HistoryInTree(_) => "the history has to be kept outside the tree"
       Unusable(:damaged) => "the history in {history} is damaged. Move it away to start afresh"

@@ -173,6 +173,69 @@ test "lines may be added to the log late and out of order, but only whole" with 
   })
 }
 
+test "lists are read from the latest full run on, and a bad one leaves the history alone"
+    with scenarios {
+  scenarios.run(main, autostart: false, () => {
+    wait(max(0s, Moment.from_seconds(1_800_000_000) - Clock.now()))  // That's in January 2027.
+    write_file("tree/bench-1/a.sor", "0.31\n")
+    write_file("tree/bench-2/b.sor", "0.29\n")
+    write_file("tree/bench-2/new.sor", "0.30\n")
+    log = """
+      2025-12-21T22:00:00+01:00 full list ../never/read
+      2025-12-28T22:00:00+01:00 full list deleted.txt
+      2026-01-04T22:00:00+01:00 full list sunday.txt
+      2026-01-05T22:00:00+01:00 incremental list monday.txt
+      2026-01-06T09:30:00+01:00 extra list by hand\n
+      """
+    write_file("runs", log)
+    write_file("lists/sunday.txt", "./\n./bench-1/\n./bench-1/a.sor\n\nbench-9/gone..sor\n")
+    write_file("lists/monday.txt", "")
+    write_file("lists/by hand", "./bench-2/b.sor\0")
+    with_lists = "{files_command} --lists lists"
+    expect run_command(with_lists) == CommandResult {}
+
+    before = read_file_bytes("history/surveys")
+    wait(1m)
+    expect run_command(files_command) == refusal(
+      "list sunday.txt: it's named in the log, so give the folder that it's in with --lists"
+    )
+    for (contents, message) in [
+      ("./bench-1/a.sor\n./bench-2/b", "its last entry isn't ended, so it may have been cut short"),
+      ("./bench-1/../bench-2/b.sor\n", "it has a path with a `..` step"),
+      ("/bench-2/b.sor\n", "it has an absolute path, and not one from the top of the tree"),
+    ] {
+      write_file("lists/monday.txt", contents)
+      expect run_command(with_lists) == refusal("list monday.txt: {message}")
+    }
+
+    write_file("runs", log.replace("monday.txt", "./sunday.txt"))
+    expect run_command(with_lists) == refusal("list ./sunday.txt: its name can't have a slash")
+    for name in ["gone.txt", ".", ".."] {
+      write_file("runs", log.replace("monday.txt", name))
+      refused = run_command(with_lists)
+      expect refused.exit_code == 2 and refused.stderr.contains("list {name} can't be read: ")
+    }
+
+    expect read_file_bytes("history/surveys") == before
+  })
+}
+
+test "the files that are printed drop out once they're logged as an extra run" with scenarios {
+  with_tree(() => {
+    rename_lot()
+    with_lists = "{files_command} --lists lists"
+    printed = run_command(with_lists)
+    expect printed == CommandResult { exit_code: 1, stdout: "./shipped/x\0" }
+    write_file("lists/again", printed.stdout)
+    log_run("extra list again")
+    expect run_command(with_lists) == CommandResult {}
+
+    // Each report goes by the list as it then stands.
+    write_file("lists/again", "./shipped/\n./shipped\n")
+    expect run_command(with_lists) == printed
+  })
+}
+
 test "a history file that's a link into the tree is refused" with scenarios {
   with_tree(() => {
     main_host().run_function(() => file_details.make_symlink("tree/planted", "surveys"))

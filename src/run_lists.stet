@@ -1,4 +1,5 @@
 // Reads the lists of what runs really copied.
+import io
 import system
 import ./tree_paths { top }
 
@@ -6,10 +7,15 @@ import ./tree_paths { top }
 pub type Listed = Frozen<Set<Text>>
 
 pub table Problem | message: Str {
+  no_folder       | "it's named in the log, so give the folder that it's in with --lists"
+  slash_in_name   | "its name can't have a slash"
   cut_short       | "its last entry isn't ended, so it may have been cut short"
   absolute_path   | "it has an absolute path, and not one from the top of the tree"
   step_up         | "it has a path with a `..` step"
 }
+
+pub type Reason = refused(Problem) | unreadable(io.Error)
+pub data BadList { name: Text, reason: Reason }
 
 // Only the leading ./ is optional. Tidying anything else, such as a space or a carriage return at
 // the end, could turn one file's name into another's.
@@ -27,4 +33,28 @@ fn parse(contents: [u8]) -> Set<Text> {
   }
 
   paths
+}
+
+fn read_list(folder: Path?, name: Str) -> Set<Text> {
+  lists = folder else fail Problem.no_folder
+  if name.has('/') { fail Problem.slash_in_name }
+  parse(io.read("{lists}/{name}"))
+}
+
+// Returns the lists by name. The folder is only needed if there are any.
+pub fn load(folder: Path?, names: [Text]) -> Map<Text, Listed> uses files.read {
+  var lists = Map<Text, Listed>()
+  for name in names {
+    if lists.has(name) { continue }
+    paths = read_list(folder, name) catch failure {
+      match failure {
+        Problem(problem) => fail BadList { name, reason: :refused(problem) }
+        io.Error(e) => fail BadList { name, reason: :unreadable(e) }
+      }
+    }
+
+    lists[name] = Frozen.of(paths)
+  }
+
+  lists
 }

@@ -3,6 +3,7 @@
 //     2027-01-03T22:00:00+01:00 full
 //     2027-01-04T22:00:00+01:00
 //     2027-01-05T09:30:00+01:00 copied ./bench-2/lot-7/
+//     2027-01-05T22:00:00+01:00 incremental list tuesday.txt
 import system
 import zone
 import ./tree_paths
@@ -19,7 +20,7 @@ pub data Entry { started: Moment, kind: Kind, list: Text? = none }
 pub table Problem | message: Str {
   bad_time        | "expected a time with its offset, such as 2027-01-04T22:00:00+01:00"
   in_future       | "this run starts in the future, so its time or this machine's clock is wrong"
-  bad_kind        | "expected `full`, `incremental` or `copied FOLDER` after the time"
+  bad_kind        | "expected `full`, `incremental` or `copied FOLDER` after the time, or `full`, `incremental` or `extra` and then `list NAME`"
   bad_folder      | "expected a folder relative to the top of the tree, with no `..`"
   cut_short       | "this line has no newline at its end, so it may have been cut short"
 }
@@ -33,11 +34,27 @@ fn parse_kind(text: Str) -> Kind {
   :recopy(tree_paths.parse_folder(folder.trim()) else fail Problem.bad_folder)
 }
 
+// Reads `KIND list NAME`.
+fn parse_listed(text: Str) -> (Kind, Str)? {
+  (word, rest) = text.cut(' ')
+  kind: Kind = match word {
+    "full" => :full
+    "incremental" => :incremental
+    "extra" => :extra
+    else => return none
+  }
+
+  name = try (try rest).trim().strip_prefix("list ")
+  (kind, name.trim())
+}
+
 fn parse_entry(line: Str, now: Moment) -> Entry {
   (time, rest) = line.cut(' ')
   started = zone.parse_iso8601(time)?.moment() else fail Problem.bad_time
   if started > now { fail Problem.in_future }
-  Entry { started, kind: parse_kind((rest else "").trim()) }
+  words = (rest else "").trim()
+  if parse_listed(words) is some((kind, name)) { return Entry { started, kind, list: name } }
+  Entry { started, kind: parse_kind(words) }
 }
 
 pub fn parse(contents: [u8], now: Moment) -> List<Entry> {

@@ -17,6 +17,19 @@ test "reads each kind of run, and skips comments and blank lines" {
   ]
 }
 
+test "a list's name is the rest of its line" {
+  (word, kind) = each(("full", Kind.full), ("incremental", Kind.incremental), ("extra", Kind.extra))
+  name = each("a.txt", "by  hand", "list full", "a/b")
+  expect parse("1970-01-01T00:00:00Z {word} list {name}\r\n", now)
+    == [Entry { started: Moment.epoch(), kind, list: name }]
+}
+
+test "an extra run needs a list, and a list needs a name and a kind of run" {
+  words = each("extra", "extra list", "full list ", "list a", "full lists a")
+  expect parse("1970-01-01T00:00:00Z {words}\n", now) fails BadLine { problem: :bad_kind, .. }
+  expect parse("1970-01-01T00:00:00Z copied list a\n", now)[0].kind == :recopy("./list a/")
+}
+
 test "names the line that's wrong" {
   expect parse("\nyesterday", now) fails BadLine { number: 2, problem: :bad_time }
   expect parse("1970-01-01T00:00:10", now) fails BadLine { number: 1, problem: :bad_time }
