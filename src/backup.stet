@@ -22,6 +22,11 @@ pub fn Run.selects(self, path: Str, modified: Moment) -> Bool {
   if @list is some(listed) { listed.has(path) } else { @scope.includes(path, modified) }
 }
 
+// Whether the run should have copied such a file, but its list lacks the path.
+pub fn Run.leaves_out(self, path: Str, modified: Moment) -> Bool {
+  @scope.includes(path, modified) and not @selects(path, modified)
+}
+
 pub type Backup {
   pub readonly full_run: Moment,  // when the latest full run started
   pub readonly runs: List<Run>,   // that run and those since, in order
@@ -150,6 +155,10 @@ pub fn Backup.new(log: [Entry], lists: Map<Text, Listed> = Map()) -> Backup {
 }
 
 pub fn Backup.copies_tonight(self, modified: Moment) -> Bool { modified > @cutoff }
+
+pub fn Backup.is_listed(self, path: Str) -> Bool {
+  @runs.any(run => run.list is some(listed) and listed.has(path))
+}
 
 // Returns the runs that started from one time to another, with both included.
 pub fn Backup.runs_between(self, from: Moment, until: Moment) -> [Run] {

@@ -111,6 +111,13 @@ fn explain(
     return trace_folder(history, file, absences, stay)
   }
 
+  // A list may lack the file because its folder came later. There's then no copy to be unsure of.
+  before_folder = backup.runs_between(file.changed, settled_by(stay.there_by, absences))
+  if before_folder.any(run => run.started > file.changed and run.leaves_out(file.path, modified)) {
+    evidence = trace_folder(history, file, absences, stay)
+    return if evidence is :folder_unseen(_, there_by) { :arrived_old(there_by) } else { evidence }
+  }
+
   if clocks.was_never_set(modified) { return :unset_clock }
   if lag is some(behind) { :slow_clock(behind) } else { :arrived_old(stay.first_changed) }
 }

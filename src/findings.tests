@@ -111,3 +111,32 @@ test "a file that's dated in the future is listed apart until its date has passe
   site.run_incremental()
   expect survey_and_assess(edit site) == Findings { at_risk: [], future: [] }
 }
+
+test "a file that came to a listed path after the run is in doubt, with its usual cause" {
+  var site = Site(["./a/x"])
+  site.run_listed(each(:incremental, :extra), ["./b/x", "./y"])
+  site.tree.move("./a/", "./b/")
+  site.tree.write("./y", age: 900h)
+  copied_in = site.tree.now
+  expect survey_and_assess(edit site).at_risk.map(risk => (risk.holding, risk.evidence))
+    == [(:unknown, :folder_moved("./a/", "./b/")), (:unknown, :arrived_old(copied_in))]
+}
+
+test "a folder that came after a run explains why the run's list lacks its files" {
+  var site = Site(["./a/x"])
+  site.tree.write("outside/lot/y")
+  _ = site.survey()
+  site.tree.write("./a/never-surveyed")
+  site.tree.write("./draft/z")
+  site.run_listed(:incremental, ["./a/never-surveyed", "./draft/z"])
+  site.tree.move("./a/", "./b/")
+  site.tree.move("outside/lot/", "./lot/")
+  site.tree.move("./draft/", "./final/")
+  renamed = site.tree.now
+  expect traced(edit site) == [
+    ("./b/never-surveyed", :folder_moved("./a/", "./b/")),
+    ("./b/x", :folder_moved("./a/", "./b/")),
+    ("./final/z", :arrived_old(renamed)),
+    ("./lot/y", :folder_brought_in("./lot/")),
+  ]
+}

@@ -236,6 +236,17 @@ test "the files that are printed drop out once they're logged as an extra run" w
   })
 }
 
+test "a file whose path is on a list is in doubt, and not missing" with scenarios {
+  with_tree(() => {
+    write_file("lists/early", "shipped/x\n")
+    log_run("incremental list early")
+    rename_lot()
+    report = run_command("{command} --lists lists").stdout
+    expect report.contains("at risk: 1 in doubt.")
+    expect report.contains("Moved or renamed (1):\n  in doubt  ./shipped/x  (folder ./lot/ became")
+  })
+}
+
 test "a history file that's a link into the tree is refused" with scenarios {
   with_tree(() => {
     main_host().run_function(() => file_details.make_symlink("tree/planted", "surveys"))

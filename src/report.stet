@@ -40,7 +40,7 @@ fn size(bytes: i128) -> Text {
 fn files(count: Int) -> Text { count.with_noun("file", "files") }
 
 fn status_of(risk: Risk) -> Str {
-  if risk.evidence.cause() is :unconfirmed { return "in doubt" }
+  if risk.evidence.cause() is :unconfirmed or risk.holding is :unknown { return "in doubt" }
   if risk.holding is :nothing { "missing" } else { "outdated" }
 }
 

@@ -7,6 +7,7 @@ pub type Holding =
   | current  // the file as it is now
   | lookalike  // a copy with its size and date, from before it was last touched or moved
   | earlier(modified: Moment)  // at best, another version
+  | unknown  // a list has the path, but nothing shows which file was there
   | nothing
 
 // The run copied the file, unless a trip had taken it away.
@@ -47,8 +48,16 @@ pub fn holding(backup: Backup, path: Str, stays: [Stay], absences: [Absence]) ->
   require stays.size > 0
   claim (result is :current) == has_copy(backup, path, stays[stays.size - 1], absences)
 
+  // A path that's on a list is never missing.
+  claim if result is :nothing {
+    every run in backup.runs { run.list is not some(listed) or not listed.has(path) }
+  }
+
   now = stays[stays.size - 1]
   if is_protected(backup, path, now, absences) { return :current }
-  copied = stays.last_where(stay => was_probably_copied(backup, path, stay)) else return :nothing
+  copied = stays.last_where(stay => was_probably_copied(backup, path, stay)) else {
+    return if backup.is_listed(path) { :unknown } else { :nothing }
+  }
+
   if copied.version == now.version { :lookalike } else { :earlier(copied.version.modified) }
 }
