@@ -1,6 +1,7 @@
 // The runs that a restore would use, and what each of them copies.
 import ./run_log { Entry }
 import ./run_lists { Listed }
+import ./tree_paths { is_within }
 
 // What a run should copy. An extra run has no such duty.
 pub type Scope = everything | modified_after(Moment) | folder(Text) | nothing
@@ -20,6 +21,12 @@ fn Scope.includes(self, path: Str, modified: Moment) -> Bool {
 // Whether the run copies a file that's at this path, with this date, when it starts.
 pub fn Run.selects(self, path: Str, modified: Moment) -> Bool {
   if @list is some(listed) { listed.has(path) } else { @scope.includes(path, modified) }
+}
+
+// Whether the run can copy anything at this path.
+pub fn Run.reaches(self, path: Str) -> Bool {
+  if @list is some(listed) { return listed.has(path) }
+  @scope is not :folder(folder) or is_within(path, folder)
 }
 
 // Whether the run should have copied such a file, but its list lacks the path.

@@ -3,11 +3,13 @@ import ./absences { Absence, Absences, is_doubted, may_have_missed, settled_by }
 import ./backup { Backup }
 import ./clocks
 import ./history { History, Origin, Stay, Trip, file_follows, file_stays }
+import ./left_out
 import ./restore { Holding }
 import ./survey { File, Folder, Survey, lists_all_above }
 import ./tree_paths
 
 pub table Cause | title: Str {
+  left_out      | "Left out by a run"
   move          | "Moved or renamed"
   old_date      | "Arrived with an old date"
   bad_clock     | "Dated by a bad clock"
@@ -32,7 +34,16 @@ pub table Evidence.cause(self) -> Cause {
   :touched(..) or :folder_unseen(..)                  => :unconfirmed
 }
 
-pub data Risk { file: File, holding: Holding, evidence: Evidence }
+pub data Risk {
+  file: File,
+  holding: Holding,
+  evidence: Evidence,
+  left_out_at: Moment?,  // when the run that left it out started
+}
+
+pub fn Risk.cause(self) -> Cause {
+  if @left_out_at is none { @evidence.cause() } else { :left_out }
+}
 
 pub data Findings { at_risk: List<Risk>, future: List<File> }
 
@@ -263,10 +274,12 @@ pub fn assess(backup: Backup, history: History, files: [File], now: Moment) -> F
   var at_risk = List<Risk>()
   for file in files {
     absences = all_absences.above(file.path)
-    holding = restore.holding(backup, file.path, stays_at(history, file.path), absences)
+    stays = stays_at(history, file.path)
+    holding = restore.holding(backup, file.path, stays, absences)
     if holding is :current { continue }
     evidence = explain(backup, history, file, absences, holding, lags.get(file.path))
-    at_risk.push(Risk { file, holding, evidence })
+    left_out_at = left_out.latest_run(backup, history, file.path, file.version, stays)
+    at_risk.push(Risk { file, holding, evidence, left_out_at })
   }
 
   Findings { at_risk, future: files.filter(file => file.version.modified > now) }

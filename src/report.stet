@@ -45,6 +45,7 @@ fn status_of(risk: Risk) -> Str {
 }
 
 fn reason(risk: Risk) -> Text {
+  if risk.left_out_at is some(started) { return "not in the list of the run at {date(started)}" }
   dated = "dated {date(risk.file.version.modified)}"
   match risk.evidence {
     :folder_moved(from, to) => "folder {printable(from)} became {printable(to)}"
@@ -116,7 +117,7 @@ pub fn write(
     {verdict(survey, found.at_risk)}\n
     """
   for cause in Cause.all {
-    risks = found.at_risk.filter(risk => risk.evidence.cause() == cause)
+    risks = found.at_risk.filter(risk => risk.cause() == cause)
     add_section(edit report, cause.title, risks.map(risk_line))
   }
 

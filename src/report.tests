@@ -44,6 +44,30 @@ test "a report with every section" {
     """
 }
 
+test "files that were left out come first, each with its usual word" {
+  var site = Site(["./a/moved", "./b/moved", "./rewritten"])
+  site.run_listed(:extra, ["./listed"])
+  for path in ["./listed", "./new", "./rewritten"] { site.tree.write(path) }
+  _ = site.survey()
+  site.tree.move("./new", "./renamed")
+  site.tree.move("./a/", "./c/")
+  site.run_listed(:incremental, [])
+
+  survey = site.survey()
+  found = findings.assess(site.backup(), site.history, survey.files, survey.finished)
+  expect write("/tree", survey, site.backup(), found, []).lines()[2..].join("\n") == """
+    After tonight's run, 4 of 5 files will be at risk: 2 missing, 1 in doubt, 1 outdated.
+
+    Left out by a run (3):
+      in doubt  ./listed  (not in the list of the run at 2027-01-15 08:15:00)
+      missing   ./renamed  (not in the list of the run at 2027-01-15 08:15:00)
+      outdated  ./rewritten  (not in the list of the run at 2027-01-15 08:15:00; the copy is dated 2027-01-15 08:03:00)
+
+    Moved or renamed (1):
+      missing   ./c/moved  (folder ./a/ became ./c/)
+    """
+}
+
 test "a name can't forge a line, and odd names stay distinct" {
   expect printable("./Prüfung 1\n\\") == `./Prüfung 1\x0a\x5c`
   expect printable(system.decode_file_name([0x41, 0xfc])) == `A\xfc`

@@ -1,0 +1,41 @@
+// Finds the run that failed to copy a file, though it was there to be copied.
+import ./backup { Backup }
+import ./history { History, Stay }
+import ./survey { Version }
+import ./tree_paths
+
+// Whether a trip that matters to the file may have had it away at this time. One that doesn't
+// matter changes no file's cause.
+fn may_have_been_away(backup: Backup, history: History, path: Str, time: Moment) -> Bool {
+  tree_paths.folders_above(path).any(folder => history.folders[folder].trips.any(trip => {
+    trip.from <= time <= trip.back_by
+      and backup.runs_between(trip.from, trip.back_by).any(run => run.reaches(path))
+  }))
+}
+
+// Gives the stay the benefit of the doubt, as if it had lasted until it was found to be over.
+fn was_copied_since(backup: Backup, path: Str, stay: Stay, time: Moment) -> Bool {
+  until = stay.gone_by else stay.last_seen
+  backup.copied_between(path, stay.version.modified, max(time, stay.there_by), until)
+}
+
+// Returns the start of the latest run that left out the file at this path, which is `now`, unless a
+// run has copied it since. `stays` are the path's.
+pub fn latest_run(
+  backup: Backup,
+  history: History,
+  path: Str,
+  now: Version,
+  stays: [Stay],
+) -> Moment? {
+  alike =
+    stays.filter(stay => stay.version.size == now.size and stay.version.modified == now.modified)
+  latest = try backup.runs.last_where(run => {
+    alike.any(stay => stay.latest_start() < run.started <= stay.last_seen)
+      and run.leaves_out(path, now.modified)
+      and not may_have_been_away(backup, history, path, run.started)
+  })
+
+  if alike.any(stay => was_copied_since(backup, path, stay, latest.started)) { return none }
+  latest.started
+}
