@@ -13,6 +13,8 @@ pub data Site {
   lists: Map<Text, Listed> = Map(),
   copies: Map<Text, Moment> = Map(),  // the contents that a restore would put at each path
   previous_run: Moment = Moment.epoch(),
+  left_out: Map<(Text, Moment), Moment> = Map(),  // by path and date, the run that failed on it
+  keeps_lists: Bool = false,  // whether generated histories have runs with lists
 }
 
 // Returns a site whose files have been surveyed, and then backed up in full.
@@ -24,15 +26,29 @@ pub fn Site.new(paths: [Str]) -> Site {
   site
 }
 
+pub fn Site.files(self) -> List<Text> {
+  @tree.nodes.keys().filter(path => path.starts_with("./") and not path.ends_with("/"))
+}
+
+// Whether a backup of this kind, starting now, should copy the file.
+pub fn Site.is_due(self, kind: Kind, path: Str) -> Bool {
+  kind is :full or (kind is :incremental and @tree.nodes[path].modified > @previous_run)
+}
+
 fn Site.run(edit self, kind: Kind, selects: fn(Str, Node) -> Bool) {
+  if kind is :full { (@copies, @left_out) = (Map(), Map()) }
   @log.push(Entry { started: @tree.tick(), kind })
   for path, node in @tree.nodes {
-    if selects(path, node) { @copies[path] = node.written }
+    if selects(path, node) {
+      @copies[path] = node.written
+      _ = @left_out.swap_remove((path, node.modified))
+    } else if @is_due(kind, path) {
+      @left_out[(path, node.modified)] = @tree.now
+    }
   }
 }
 
 pub fn Site.run_full(edit self) {
-  @copies = Map()
   @run(:full, (_, _) => true)
   @previous_run = @tree.now
 }
@@ -49,7 +65,6 @@ pub fn Site.recopy(edit self, folder: Str) {
 
 // Copies just these paths, and logs the run with them as its list.
 pub fn Site.run_listed(edit self, kind: Kind, paths: [Text]) {
-  if kind is :full { @copies = Map() }
   @run(kind, (path, _) => paths.has(path))
   if kind is not :extra { @previous_run = @tree.now }
 
@@ -71,6 +86,5 @@ pub fn Site.backup(self) -> Backup { Backup(@log, @lists) }
 pub fn Site.truly_missed(self) -> List<Text> {
   var tomorrow = copy self
   tomorrow.run_incremental()
-  files = @tree.nodes.keys().filter(path => path.starts_with("./") and not path.ends_with("/"))
-  files.filter(path => tomorrow.copies.get(path) != @tree.nodes[path].written).sorted()
+  @files().filter(path => tomorrow.copies.get(path) != @tree.nodes[path].written).sorted()
 }

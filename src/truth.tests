@@ -26,6 +26,18 @@ fn hides_a_return(site: Site, next: World) -> Bool {
   })
 }
 
+// Makes a run with a list, which fails on some files that it should copy, and takes some others.
+fn run_unreliably(edit site: Site, edit rng: random.Rng) {
+  kind: Kind = match rng.below(4) {
+    0 => :full
+    1 => :extra
+    else => :incremental
+  }
+
+  copied = site.files().filter(path => rng.below(4) < if site.is_due(kind, path) { 3 } else { 1 })
+  site.run_listed(kind, copied)
+}
+
 // If `is_watched`, there's a survey just before each run.
 fn act(edit site: Site, edit rng: random.Rng, is_watched: Bool) {
   (file, folder) = (any_file(edit rng), any_folder(edit rng))
@@ -39,6 +51,7 @@ fn act(edit site: Site, edit rng: random.Rng, is_watched: Bool) {
     11 => _ = site.survey(locked: if rng.below(4) == 0 { folder } else { none })
     else => {
       if is_watched { _ = site.survey() }
+      if site.keeps_lists and rng.below(3) > 0 { return run_unreliably(edit site, edit rng) }
       match rng.below(5) {
         0 => site.run_full()
         1 => site.recopy(folder)
@@ -64,7 +77,7 @@ fn risks_of(take site: Site) -> List<Risk> {
 
 // Calls `check` after each step. The tree has a past from before the first survey.
 fn play(seed: u32, is_watched: Bool, check: fn(Site)) {
-  var rng = random.new(seed), site = Site { tree: World() }
+  var rng = random.new(seed), site = Site { tree: World(), keeps_lists: each(false, true) }
   for _ in 0..4 { site.tree.write(any_file(edit rng)) }
   if is_watched { _ = site.survey() }
   site.run_full()
@@ -83,6 +96,7 @@ test "every file that a restore would get wrong is found, however seldom surveys
 
 test "so is every file of a folder that has been away, whatever happened meanwhile" (seed: u32) {
   var rng = random.new(seed), site = Site(["./a/0", "./a/c/0"])
+  site.keeps_lists = each(false, true)
   _ = site.survey()
   site.tree.move("./a/", "./ab/")
   for _ in 0..6 { act_in_sight(edit site, edit rng, is_watched: false) }
@@ -112,6 +126,30 @@ test "copying the proposed folders mends the restore, and clears the report" (se
   })
 }
 
+test "so does an extra run of just the files at risk" (seed: u32) {
+  play(seed, is_watched: false, site => {
+    var mended = copy site
+    at_risk = risks_of(site).map(risk => Text(risk.file.path))
+    _ = mended.survey()
+    mended.run_listed(:extra, at_risk)
+    expect mended.truly_missed().is_empty() and risks_of(mended).is_empty()
+  })
+}
+
+test "with a survey after each run, a file is called left out just if it was" (seed: u32) {
+  var rng = random.new(seed), site = Site(["./a/0", "./a/c/0", "./ab/0"])
+  site.keeps_lists = true
+  _ = site.survey()
+  for _ in 0..40 {
+    runs = site.log.size
+    act(edit site, edit rng, is_watched: true)
+    if site.log.size > runs { _ = site.survey() }
+    for risk in risks_of(site) {
+      expect risk.left_out_at == site.left_out.get((risk.file.path, risk.file.version.modified))
+    }
+  }
+}
+
 // Changes the mode or the date of a folder, which may be the top, and returns its path.
 fn stamp_any_folder(edit tree: World, edit rng: random.Rng) -> Text {
   folder: Text = if rng.below(3) == 0 { top } else { any_folder(edit rng) }
@@ -121,6 +159,7 @@ fn stamp_any_folder(edit tree: World, edit rng: random.Rng) -> Text {
 
 test "stamping folders between runs changes no finding, and adds no record for a file" (seed: u32) {
   var rng = random.new(seed), plain = Site(["./a/0", "./a/c/0", "./ab/0"])
+  plain.keeps_lists = each(false, true)
   var stamped = copy plain
   for _ in 0..8 {
     var same_rng = copy rng
