@@ -69,3 +69,4 @@ and nor is a folder that leaves, returns and then gains or loses an entry, all b
   its folder may have come after the run, and no move was seen, that's an old date. The list shows
   that the run made no copy, so that run doesn't put the file in doubt.
 - A file stops counting as left out once a later run has probably copied it, even if it's in doubt.
+- Of two incremental runs that are logged at the same time, one with a list counts as the earlier.

@@ -134,7 +134,11 @@ pub fn Backup.new(log: [Entry], lists: Map<Text, Listed> = Map()) -> Backup {
   }
 
   full_run = latest_full_run(log)
-  ordered = log.filter(entry => entry.started >= full_run).sorted_by(entry => entry.started)
+
+  // A run that's logged twice, once with its list, mustn't be taken to have copied by date too.
+  ordered = log
+    .filter(entry => entry.started >= full_run)
+    .sorted_by(entry => (entry.started, entry.list is none))
 
   var runs = List<Run>(), cutoff = full_run
   for index, entry in ordered {

@@ -55,3 +55,12 @@ test "a run with a list copies just that, and an extra one doesn't move the cuto
   expect not backup.copied_between("./monday", at(0), from: at(300), until: at(999))
   expect not backup.copied_between("./a/x", at(250), from: at(0), until: at(999))
 }
+
+test "of two incremental runs at one time, the one with a list reaches back, in either order" {
+  plain = Entry { started: at(300), kind: :incremental }
+  var log = [Entry { started: at(200), kind: :full }, plain, Entry { ..plain, list: "monday" }]
+  if each(false, true) { log.reverse() }
+  backup = Backup(log, Map.of_pairs([("monday", Frozen.of(Set<Text>()))]))
+  expect not backup.copied_between("./x", at(250), from: at(250), until: at(999))
+  expect backup.runs.any(run => run.leaves_out("./x", at(250)))
+}
