@@ -22,3 +22,15 @@ tail -n 1 out | grep -qF './results/  (100,000 files'
 
 "$PROGRAM" tree --runs runs --history history --folders-only --max-folders 11 > out || [ $? = 1 ]
 seq -f './results/shipped-%g/' 11 | LC_ALL=C sort | diff - out
+
+# A full run's list lacks one lot, and a month of nightly lists follows.
+mkdir lists
+(cd tree && find . ! -path './results/lot-50/*') > lists/full
+echo "$(date -Ins) full list full" >> runs
+for lot in $(seq 20 49); do
+  grep -F "/lot-$lot/" lists/full > lists/night-$lot
+  echo "$(date -Ins) incremental list night-$lot" >> runs
+done
+
+"$PROGRAM" tree --runs runs --history history --lists lists --files-only > out || [ $? = 1 ]
+seq -f './results/lot-50/%g' 2000 | LC_ALL=C sort | tr '\n' '\0' | cmp - out
