@@ -149,10 +149,34 @@ fn Absences.of_part(self, part: Str) -> List<Absence> {
 }
 
 fn Absences.listing(self, path: Str, folder: Str) -> List<Absence> {
+  claim every copied: Moment {
+    result.any(absence => copied <= absence.back_by)
+      == (@listed.get(folder) is some(all)
+        and any absence in all { absence.paths.has(path) and copied <= absence.back_by })
+  }
+
   absences = @listed.get(folder) else return []
   absences
     .filter(absence => absence.paths.has(path))
     .map(absence => Absence { folder, back_by: absence.back_by })
+}
+
+fn Absences.above_by_part(self, path: FilePath) -> List<Absence> {
+  claim every copied: Moment {
+    result.any(absence => copied <= absence.back_by) == @doubts_by_part(path, copied)
+  }
+
+  if @by_part.is_empty() { return [] }
+  tree_paths.folders_above(path).flat_map(part => @of_part(part))
+}
+
+fn Absences.above_by_list(self, path: FilePath) -> List<Absence> {
+  claim every copied: Moment {
+    result.any(absence => copied <= absence.back_by) == @doubts_by_list(path, copied)
+  }
+
+  if @listed.is_empty() { return [] }
+  tree_paths.folders_above(path).flat_map(folder => @listing(path, folder))
 }
 
 // Returns those that matter to a file.
@@ -161,9 +185,7 @@ pub fn Absences.above(self, path: FilePath) -> List<Absence> {
     result.any(absence => copied <= absence.back_by) == @doubts(path, copied)
   }
 
-  if @by_part.is_empty() and @listed.is_empty() { return [] }
-  folders = tree_paths.folders_above(path)
-  folders.flat_map(part => @of_part(part)) + folders.flat_map(folder => @listing(path, folder))
+  @above_by_part(path) + @above_by_list(path)
 }
 
 // Returns the time after which runs surely found something that arrived by `there_by`.

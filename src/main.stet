@@ -196,6 +196,11 @@ fn run(options: Options) -> Outcome {
   (fresh, history) = record_survey(options.tree.path(), options.history.path(), backup.full_run)
   found = findings.assess(backup, history, fresh.files, fresh.finished)
   at_risk = found.at_risk.map(risk => risk.file.path)
+  folders = proposal.propose(fresh.files, at_risk, options.max_folders)
+  prove found.are_exact(backup, history, fresh.files, fresh.finished)
+  prove are_the_risks(at_risk, backup, fresh, history)
+  prove cover_the_risks(folders, backup, fresh, history)
+  prove at_risk.is_empty() == every file in fresh.files { is_safe(backup, history, file) }
 
   if options.folders_only or options.files_only {
     for unread in fresh.unread {
@@ -205,13 +210,10 @@ fn run(options: Options) -> Outcome {
 
   if options.files_only {
     io.with_stdout(print => print(report.file_list(at_risk)))
+  } else if options.folders_only {
+    io.with_stdout(print => print(report.folder_list(folders)))
   } else {
-    folders = proposal.propose(fresh.files, at_risk, options.max_folders)
-    if options.folders_only {
-      io.with_stdout(print => print(report.folder_list(folders)))
-    } else {
-      io.with_stdout(print => print(report.write(history.root, fresh, backup, found, folders)))
-    }
+    io.with_stdout(print => print(report.write(history.root, fresh, backup, found, folders)))
   }
 
   if not fresh.unread.is_empty() { return :incomplete }
