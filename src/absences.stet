@@ -41,6 +41,24 @@ pub spec fn is_doubted(backup: Backup, history: History, path: Str, copied: Mome
   }
 }
 
+// A run that starts after every trip has ended makes none of them matter.
+pub proof fn a_later_run_adds_no_doubt(
+  backup: Backup,
+  longer: Backup,
+  run: Run,
+  history: History,
+  path: Str,
+) {
+  require identical(longer.runs, backup.runs + [run])
+  require every _, stay in history.folders {
+    every trip in stay.trips { trip.back_by < run.started }
+  }
+
+  claim every copied: Moment {
+    if is_doubted(longer, history, path, copied) { is_doubted(backup, history, path, copied) }
+  }
+}
+
 pub spec fn Absences.doubts(self, path: Str, copied: Moment) -> Bool {
   @doubts_by_part(path, copied) or @doubts_by_list(path, copied)
 }

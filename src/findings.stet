@@ -1,6 +1,6 @@
 // Decides which of a survey's files are at risk, and traces each to its cause.
 import ./absences { Absence, Absences, is_doubted, may_have_missed, settled_by }
-import ./backup { Backup }
+import ./backup { Backup, Run }
 import ./clocks
 import ./history { History, Origin, Stay, Trip, file_follows, file_stays }
 import ./left_out
@@ -231,6 +231,73 @@ pub proof fn stamps_alone_raise_no_alarm(
   if survey.folders.find_where(own => own.path == tree_paths.parent(file.path)) is some(at) {
     lists_all_above(survey, at)
   }
+}
+
+// A run with a list protects no path that's off it, and no file that came or was touched after the
+// run started. The two rules above cover a file that came with its folder.
+pub proof fn a_list_protects_only_what_was_there(
+  backup: Backup,
+  earlier: History,
+  history: History,
+  survey: Survey,
+  file: File,
+) {
+  require history.has_survey(survey, earlier) and survey.files.has(file)
+  require is_safe(backup, history, file)
+  claim backup.copies_tonight(file.version.modified) or any run in backup.runs {
+    (run.list is not some(listed) or listed.has(file.path))
+      and (run.started > file.changed
+        or (earlier.untouched_stay(file) is some(stay) and run.started > stay.there_by))
+  }
+}
+
+// An extra run of the files at risk leaves every file safe at the next survey, if nothing else has
+// changed, and it started after all that the `earlier` history knows of.
+pub proof fn an_extra_run_of_the_risks_clears_them(
+  backup: Backup,
+  mended: Backup,
+  extra: Run,
+  earlier: History,
+  history: History,
+  survey: Survey,
+  file: File,
+  stay: Stay,
+) {
+  require identical(mended.runs, backup.runs + [extra]) and mended.cutoff == backup.cutoff
+  require extra.list is some(listed) and (listed.has(file.path) or is_safe(backup, earlier, file))
+  require stay.there_by < extra.started <= survey.started and stay.last_seen <= survey.started
+  require every _, was in earlier.folders {
+    every trip in was.trips { trip.back_by < extra.started }
+  }
+
+  require survey.is_tree() and history.has_survey(survey, earlier)
+  require survey.files.has(file) and earlier.untouched_stay(file) == stay
+  require earlier.had_folders_by(survey, file.path, stay.there_by)
+  require every folder in survey.folders {
+    earlier.folders.get(folder.path) is some(was)
+      and was.last_seen is not none
+      and was.stamps == folder.stamps
+  }
+
+  claim is_safe(mended, history, file)
+
+  // A file that was safe stays so.
+  absences.a_later_run_adds_no_doubt(backup, mended, extra, earlier, file.path)
+  prove every i in 0..backup.runs.size { identical(mended.runs[i], backup.runs[i]) }
+  if is_safe(backup, earlier, file) {
+    stamps_alone_raise_no_alarm(mended, earlier, history, survey, file, stay)
+    return
+  }
+
+  // Any other keeps its stay, which the extra run falls in, and its folders gain no trips.
+  file_stays(history, survey, earlier, file, stay)
+  tree_paths.parent_skips_no_folder(file.path)
+  if survey.folders.find_where(own => own.path == tree_paths.parent(file.path)) is some(at) {
+    lists_all_above(survey, at)
+  }
+
+  prove identical(mended.runs[backup.runs.size], extra)
+  prove not is_doubted(mended, history, file.path, extra.started)
 }
 
 // A file that's dated in the future is never listed as at risk too, unless the clock went back

@@ -122,11 +122,12 @@ fn run(options: Options) -> Outcome {
     any run_log.parse(_, _) returned parsed { log == parsed }
   }
 
-  // Its lists are those that were loaded, and only those in use are.
+  // Its lists are those in use, loaded from the folder that the user named.
   claim before Backup.new(_, lists) {
     any run_lists.load(_, _) returned loaded { identical(lists, loaded) }
   }
 
+  claim before run_lists.load(folder, _) { folder == options.lists?.path() }
   claim before run_lists.load(_, names) {
     any run_log.parse(_, _) returned parsed {
       any lists_in_use(log) returned in_use { log == parsed and names == in_use }

@@ -138,5 +138,12 @@ pub fn folder_list(folders: [proposal.Folder]) -> List<u8> {
 
 // Each path's exact bytes and a NUL, in byte order. Text sorts otherwise if a name isn't UTF-8.
 pub fn file_list(paths: [FilePath]) -> List<u8> {
-  paths.map(path => system.raw_name_bytes(path)).sorted().flat_map(name => name + [0])
+  claim any names: List<List<u8>> {
+    is_permutation(names, paths.map(path => system.raw_name_bytes(path)))
+      and names.is_sorted()
+      and result == names.flat_map(name => name + [0])
+  }
+
+  names = paths.map(path => system.raw_name_bytes(path)).sorted()
+  names.flat_map(name => name + [0])
 }
