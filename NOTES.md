@@ -1,18 +1,11 @@
 # Notes
 
 ## Open questions
-- **Is a file at risk when the evidence can't settle it?** Here it is. A `chmod` looks just like a
-  rewrite that kept the size and the date, and a busy folder hides a rename that no survey saw. Such
-  files are listed apart, as unconfirmed, and the proposed folders cover them.
-- **Does the backup copy a file that's dated exactly at the previous run's start?** Taken as no,
-  which is the safer answer, and what `find -newer` does.
-- **What does a restore use?** Taken as the latest full run and every run since, with later copies
-  replacing earlier ones and nothing deleted. A log with no full run is refused.
-- **Was a file left out if the run started within the span of its folder's trip?** The run can't
-  reach a path that's off its list, so the trip doesn't matter, and a file that both surveys found
-  untouched is taken as left out. It isn't if another run in that span can reach it, or if it's new
-  or touched since the earlier survey. It's at risk either way, and only the cause differs.
-- **How short is a short list?** Ten folders, unless the user gives another number.
+- **May the report be saved in the tree, or over the history's file?** The ticket says that FILE is
+  any path, but those would break rules 6 and 7, which it doesn't name. So both are refused, even by
+  way of a symbolic link, as a report that can't be saved.
+- **Should `--report` also refuse the run log, or a list?** The ticket says that a file that's
+  already there is replaced, and no rule protects those, so they're replaced like any other.
 
 ## Rules that must always hold
 1. A file is never passed as safe unless a run copied it, as it is now and where it is now, or
@@ -32,11 +25,18 @@
 11. `--files-only` prints exactly the files at risk.
 12. Once that output is logged as a later extra run, with nothing else changed, no surveyed file is
     at risk.
+13. The saved report and what's printed come from one and the same survey.
+14. The report's file never holds part of a report. If the survey is refused, it's as it was.
 
 Rules 1, 2 and 9 have two limits, which the owner has accepted. The top of the tree isn't suspected,
 and nor is a folder that leaves, returns and then gains or loses an entry, all between two surveys.
 
 ## Other rules
+- A file is at risk when the evidence can't settle it, as after a `chmod`, or when a busy folder may
+  hide a rename. Such files are listed apart, as unconfirmed, and the proposed folders cover them.
+- The backup doesn't copy a file that's dated exactly at the previous run's start.
+- A restore uses the latest full run and every run since, with later copies replacing earlier ones
+  and nothing deleted.
 - A move is one inside the tree. A file or folder that comes from outside counts as an old date, as
   does a new hard link.
 - A clock is called slow when three or more separate deliveries arrive with the same lag, to within
@@ -68,5 +68,11 @@ and nor is a folder that leaves, returns and then gains or loses an entry, all b
 - A file that a run's list lacks, but that isn't known to have been there, has its usual cause. If
   its folder may have come after the run, and no move was seen, that's an old date. The list shows
   that the run made no copy, so that run doesn't put the file in doubt.
+- A run with a list that started within the span of a folder's trip still left out a file that both
+  surveys found untouched. It didn't if another run in that span can reach the file, or if the file
+  is new or touched since the earlier survey.
 - A file stops counting as left out once a later run has probably copied it, even if it's in doubt.
 - Of two incremental runs that are logged at the same time, one with a list counts as the earlier.
+- A saved report keeps the mode of the file that it replaces, and a new one goes by the umask. If
+  FILE is a symbolic link, what it leads to is replaced, and the link stays.
+- If surveys at the same time save to one FILE, it ends with the whole report of the last to save.
