@@ -7,6 +7,8 @@ import ./history { History }
 
 pub type Unusable = damaged | other_tree(root: Text)
 
+pub fn path_in(folder: Path) -> Path { "{folder}/surveys" }
+
 fn encode(history: History) -> List<u8> {
   body = bytes.encode(history)
   concat([crc.crc32c(0, body).be_bytes(), body])
@@ -33,4 +35,4 @@ pub fn load(folder: Path, root: Str) -> History {
 }
 
 // The file is private, since it names files that other users may not be allowed to list.
-pub fn save(folder: Path, history: History) { io.save_private("{folder}/surveys", encode(history)) }
+pub fn save(folder: Path, history: History) { io.save_private(path_in(folder), encode(history)) }

@@ -143,20 +143,16 @@ fn examine_folder(entry: WalkEntry) -> Folder {
   }
 }
 
+pub fn version_of(metadata: Metadata) -> Version {
+  Version { inode: metadata.inode, size: metadata.size, modified: metadata.modified.moment() }
+}
+
 // Returns none if the file is gone, or is a pipe, a socket or a device.
 fn examine_file(entry: WalkEntry) -> File? {
   metadata = try file_trees.metadata_of(entry)
   if metadata.kind is :folder { fail error_at(entry, :changed) }
   if metadata.kind is not :file | :link { return none }
-  File {
-    path: path_of(entry),
-    version: Version {
-      inode: metadata.inode,
-      size: metadata.size,
-      modified: metadata.modified.moment(),
-    },
-    changed: metadata.changed.moment(),
-  }
+  File { path: path_of(entry), version: version_of(metadata), changed: metadata.changed.moment() }
 }
 
 // What a walk has found so far.

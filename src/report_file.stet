@@ -1,0 +1,31 @@
+// Saves the report where the user says, unless that would harm the tree or the history.
+import file_details
+import io
+import ./history_file
+import ./survey { Survey }
+
+pub type NotSaved = in_tree | over_history | unwritable(io.Error)
+
+// Replacing a hard link to a file in the tree would stamp that file, and so put it in doubt.
+fn was_surveyed(file: Path, fresh: Survey) -> Bool {
+  metadata = file_details.metadata(file, follow: true) else return false
+  version = survey.version_of(metadata)
+  fresh.files.any(found => found.version == version)
+}
+
+// `io.save` would write a path such as /dev/fd/3 in place, where a failure could leave a part. This
+// always renames a whole file into place, or else fails.
+fn replace_whole(file: Path, text: Str) { io.save_with(file, fill: add => add(text)) }
+
+// `fresh` is the survey of `tree`, and `history` is the history's folder.
+pub fn save(file: Path, text: Str, tree: Path, fresh: Survey, history: Path) {
+  {
+    // `is_within` doesn't follow a link to a file that's still missing, but a save does.
+    target = file_details.resolve_link(file)
+    if io.is_within(target, tree) or was_surveyed(target, fresh) { fail NotSaved.in_tree }
+    if io.is_within(target, history_file.path_in(history)) { fail NotSaved.over_history }
+    replace_whole(target, text)
+  } catch io.Error(e) {
+    fail NotSaved.unwritable(e)
+  }
+}
