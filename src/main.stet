@@ -1,4 +1,4 @@
-// backup-misses TREE --runs FILE --history FOLDER [--lists FOLDER]
+// backup-misses TREE --runs FILE --history FOLDER [--lists FOLDER] [--report FILE]
 import cli
 import io
 import system
@@ -8,6 +8,7 @@ import ./history { ClockWentBack, History }
 import ./history_file { Unusable }
 import ./proposal
 import ./report
+import ./report_file { NotSaved }
 import ./run_lists { BadList }
 import ./run_log { BadLine }
 import ./survey { Survey }
@@ -24,10 +25,15 @@ data Options {
   max_folders: proposal.Limit = 10,  // propose at most this many folders
   folders_only: Bool,                // print just the proposed folders, one on each line
   files_only: Bool,                  // print just the files at risk, each ending in a NUL
+  report: cli.File?,                 // save the report here, and print one line in its place
 } where not (folders_only and files_only), "give --folders-only or --files-only, but not both"
 
 Options is cli.Cli {
-  tree as "TREE", runs as "--runs FILE", history as "--history FOLDER", lists as "--lists FOLDER"
+  tree as "TREE",
+  runs as "--runs FILE",
+  history as "--history FOLDER",
+  lists as "--lists FOLDER",
+  report as "--report FILE"
 }
 
 table Outcome | exit_code: u8 {
@@ -38,8 +44,9 @@ table Outcome | exit_code: u8 {
 }
 
 data HistoryInTree {}
+data ReportNotSaved { file: Text, reason: NotSaved }
 
-claim never uses files except [files.read, record_survey]
+claim never uses files except [files.read, record_survey, report_file.save]
 
 // Surveys the tree, and adds that to the saved history. Other surveys wait meanwhile, so that they
 // go into the history in order.
@@ -181,12 +188,14 @@ fn run(options: Options) -> Outcome {
     }
   }
 
-  // One of those three is printed, whole.
+  // One of those three is printed, whole, or else the verdict in place of a report that's saved.
   claim if succeeds {
     if options.folders_only {
       any report.folder_list(_) returned list { io.printed() == list }
     } else if options.files_only {
       any report.file_list(_) returned list { io.printed() == list }
+    } else if options.report is not none {
+      any report.verdict(_, _) returned line { io.printed() == "{line}\n".bytes }
     } else {
       any report.write(_, _, _, _, _) returned text { io.printed() == text.bytes }
     }
@@ -203,6 +212,20 @@ fn run(options: Options) -> Outcome {
   prove cover_the_risks(folders, backup, fresh, history)
   prove at_risk.is_empty() == every file in fresh.files { is_safe(backup, history, file) }
 
+  // This comes first, so that nothing is printed if it fails.
+  if options.report is some(file) {
+    text = report.write(history.root, fresh, backup, found, folders)
+    report_file.save(
+      file.path(),
+      text,
+      options.tree.path(),
+      fresh,
+      options.history.path(),
+    ) catch reason {
+      fail ReportNotSaved { file: file.text(), reason }
+    }
+  }
+
   if options.folders_only or options.files_only {
     for unread in fresh.unread {
       Log.line("backup-misses: couldn't read {unread.path}: {unread.reason}")
@@ -213,6 +236,8 @@ fn run(options: Options) -> Outcome {
     io.with_stdout(print => print(report.file_list(at_risk)))
   } else if options.folders_only {
     io.with_stdout(print => print(report.folder_list(folders)))
+  } else if options.report is not none {
+    io.with_stdout(print => print("{report.verdict(fresh, found.at_risk)}\n"))
   } else {
     io.with_stdout(print => print(report.write(history.root, fresh, backup, found, folders)))
   }
@@ -241,6 +266,7 @@ fn main() -> u8 {
       Unusable(:damaged) => "the history in {history} is damaged. Move it away to start afresh"
       Unusable(:other_tree(root)) => "the history in {history} is of another tree, {root}"
       ClockWentBack(back) => "the clock has gone back since the survey that started at {back.from}"
+      ReportNotSaved { file, reason } => "the report can't be saved to {file}: {reason.message()}"
     }
 
     return io.report(Outcome.failed.exit_code, "backup-misses: {system.unquoted_line(message)}")

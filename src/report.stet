@@ -87,7 +87,7 @@ fn add_section(edit report: Text, title: Str, lines: [Text]) {
   for line in lines { report.add("  {line}\n") }
 }
 
-fn verdict(survey: Survey, at_risk: [Risk]) -> Text {
+pub fn verdict(survey: Survey, at_risk: [Risk]) -> Text {
   var text = "After tonight's run, {at_risk.size.with_commas()} of {files(survey.files.size)} will be at risk"
   var counts = Map<Text, Int>()
   for risk in at_risk { counts.increment(status_of(risk)) }

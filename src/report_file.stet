@@ -6,6 +6,14 @@ import ./survey { Survey }
 
 pub type NotSaved = in_tree | over_history | unwritable(io.Error)
 
+pub fn NotSaved.message(self) -> Text {
+  match self {
+    :in_tree => "it has to be kept outside the tree"
+    :over_history => "that's the history's own file"
+    :unwritable(e) => "{e.reason}"
+  }
+}
+
 // Replacing a hard link to a file in the tree would stamp that file, and so put it in doubt.
 fn was_surveyed(file: Path, fresh: Survey) -> Bool {
   metadata = file_details.metadata(file, follow: true) else return false
