@@ -352,6 +352,48 @@ test "a kill, a power cut or a failing disk loses no earlier survey" with scenar
   })
 }
 
+// The whole report after `rename_lot`, if a failing disk kept one path from the survey.
+fn incomplete_report(runs: Str, unread: Str) -> Text {
+  section = "Couldn't be read, so not checked (1):\n{unread}\n"
+  if unread.starts_with("  ./shipped") {
+    return "{runs}\nAfter tonight's run, 0 of 1 file will be at risk. THE SURVEY IS INCOMPLETE.\n\n{section}"
+  }
+
+  """
+    {runs}
+    After tonight's run, 1 of 1 file will be at risk: 1 missing. THE SURVEY IS INCOMPLETE.
+
+    Moved or renamed (1):
+      missing   ./shipped/x  (folder ./lot/ became ./shipped/)
+
+    {section}
+    Folders to copy again (1):
+      ./shipped/  (1 file, 1 B, 1 at risk)\n
+    """
+}
+
+test "a kill, a power cut or a failing disk leaves the old report or a whole new one"
+    with scenarios {
+  with_tree(() => {
+    expect run_command("{command} --report report").exit_code == 0
+    earlier = read_file("report")
+    rename_lot()
+    complete = undated(run_command(command).stdout)
+    simulate(() => {
+      ended = run_command("{command} --report report")
+      if ended.stdout == "" and read_file("report") == earlier { return }
+
+      saved = undated(read_file("report"))
+      lines = saved.lines()
+      if ended.stdout != "" { expect ended.stdout == "{lines[1]}\n" }
+      expect saved == match lines.find_where(line => line.starts_with("Couldn't be read")) {
+        some(at) => incomplete_report(complete.lines()[0], lines[at + 1])
+        none => complete
+      }
+    })
+  })
+}
+
 test "surveys at the same time take turns" with scenarios {
   with_tree(() => {
     rename_lot()
@@ -360,13 +402,13 @@ test "surveys at the same time take turns" with scenarios {
   })
 }
 
-const max_file_operations = 60
+const max_file_operations = 100
 
 // Pauses a survey before each of its file operations in turn, and calls `meanwhile` there.
-fn during_a_survey(meanwhile: concurrent fn()) {
+fn during_a_survey(surveying: Str = command, meanwhile: concurrent fn()) {
   operation = each(1..=max_file_operations)
   (_, paused) =
-    sim.pause_at_file_operation(operation, 5s, () => run_command(command), _ => meanwhile())
+    sim.pause_at_file_operation(operation, 5s, () => run_command(surveying), _ => meanwhile())
   if operation == max_file_operations { expect paused is none }  // So none was left out.
   if paused is none { meanwhile() }
   wait(1m)
@@ -396,5 +438,18 @@ test "folders that swap names during one survey are found by the next" with scen
     log_run("")
     report = run_command(command).stdout
     expect report.contains("missing   ./lot/y") and report.contains("missing   ./other/x")
+  })
+}
+
+test "two surveys that save to one file leave a whole report" with scenarios {
+  with_tree(() => {
+    before = undated(run_command(command).stdout)
+    during_a_survey(surveying: "{command} --report report", meanwhile: () => {
+      write_file("tree/other/late", "3")
+      expect run_command("{command} --report report")
+        == CommandResult { stdout: "After tonight's run, 0 of 3 files will be at risk.\n" }
+    })
+
+    expect [before, before.replace("2 files", "3 files")].has(undated(read_file("report")))
   })
 }

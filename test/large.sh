@@ -20,6 +20,11 @@ for lot in $(seq 11); do mv tree/results/lot-$lot tree/results/shipped-$lot; don
 [ "$(grep -c '^  missing .* became ' out)" = 22000 ]
 tail -n 1 out | grep -qF './results/  (100,000 files'
 
+"$PROGRAM" tree --runs runs --history history --report saved > verdict || [ $? = 1 ]
+sed -n 3p out | cmp - verdict
+sed 1d out > undated
+sed 1d saved | cmp - undated
+
 "$PROGRAM" tree --runs runs --history history --folders-only --max-folders 11 > out || [ $? = 1 ]
 seq -f './results/shipped-%g/' 11 | LC_ALL=C sort | diff - out
 

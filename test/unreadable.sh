@@ -43,13 +43,22 @@ echo ./shipped/ | diff - out
 printf "backup-misses: couldn't read ./%s: \"access is denied\"\n" \
   locked names-only/lot names-only/x unlisted | diff - errors
 
+mv out list
+survey 3 --folders-only --report report 2> same-errors
+cmp list out
+cmp errors same-errors
+sed -n "/^Couldn't be read/,\$p" report | diff ending -
+
 # If the top can't be read, there's no survey at all.
 cp history/surveys saved
+cp report saved-report
 for mode in 000 111 444; do
   chmod $mode tree
   survey 2 2> errors
   grep -q 'access is denied' errors
   cmp saved history/surveys
+  survey 2 --report report 2> errors
+  cmp saved-report report
 done
 
 # What happened out of sight is found once it can be seen.
@@ -62,3 +71,14 @@ expect 'missing   ./locked/renamed  (was ./locked/x)'
 mkdir -p "tree/$(seq -s / 100)"
 (ulimit -n 32 && survey 3 2> errors)
 expect '^  ./1/2/3/.*  (too many files are open)'
+
+# With --report, the one line that's printed says that the survey is incomplete.
+rm -rf tree history runs
+mkdir -p tree/bench-1/lot-1 tree/bench-2
+touch tree/bench-1/lot-1/a.sor tree/bench-1/lot-1/b.sor tree/bench-2/c.sor
+full
+survey 0
+chmod 000 tree/bench-2
+survey 3 --report tonight.txt
+echo "After tonight's run, 0 of 2 files will be at risk. THE SURVEY IS INCOMPLETE." | diff - out
+grep -A 1 "^Couldn't be read, so not checked" tonight.txt | grep -qF '  ./bench-2  ('
