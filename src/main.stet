@@ -188,7 +188,34 @@ fn run(options: Options) -> Outcome {
     }
   }
 
-  // One of those three is printed, whole, or else the verdict in place of a report that's saved.
+  claim before report.verdict(shown, risks) {
+    any Backup.new(_, _) returned backup {
+      any record_survey(_, _, _) returned (fresh, history) {
+        any findings.assess(_, _, _, _) returned found {
+          shown == fresh
+            and risks == found.at_risk
+            and found.are_exact(backup, history, fresh.files, fresh.finished)
+        }
+      }
+    }
+  }
+
+  // What's saved is a whole report of that survey, so a survey that's refused saves nothing. It
+  // goes where the user said, and is kept from the tree and the history that the user named.
+  claim before report_file.save(file, text, tree, shown, folder) {
+    (any report.write(_, _, _, _, _) returned written { text == written })
+      and (any record_survey(_, _, _) returned (fresh, _) { shown == fresh })
+      and options.report?.path() == some(file)
+      and tree == options.tree.path()
+      and folder == options.history.path()
+  }
+
+  // If it's asked for and can't be saved, the run fails with nothing printed.
+  claim if options.report is not none and not report_file.save returned _ {
+    fails and io.printed() is some(out) and out.is_empty()
+  }
+
+  // A list or the report is printed, whole, or else the verdict in place of a report that's saved.
   claim if succeeds {
     if options.folders_only {
       any report.folder_list(_) returned list { io.printed() == list }

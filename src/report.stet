@@ -111,6 +111,9 @@ pub fn write(
   claim every unread in survey.unread { result.contains(unread_line(unread)) }
   claim every folder in folders { result.contains(folder_line(folder)) }
 
+  // The verdict is one of its lines.
+  claim result.contains("\n{verdict(survey, found.at_risk)}\n")
+
   var report = """
     Survey of {printable(root)} at {date(survey.started)} (all times are UTC)
     The last backup ran at {date(backup.cutoff)}, and the last full one at {date(backup.full_run)}.

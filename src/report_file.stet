@@ -27,6 +27,18 @@ fn replace_whole(file: Path, text: Str) { io.save_with(file, fill: add => add(te
 
 // `fresh` is the survey of `tree`, and `history` is the history's folder.
 pub fn save(file: Path, text: Str, tree: Path, fresh: Survey, history: Path) {
+  // Nothing is written but the whole text, where `file` leads, once that's been found to be
+  // harmless.
+  claim never uses files except [files.read, replace_whole]
+  claim if succeeds { replace_whole returned _ }
+  claim before replace_whole(into, written) {
+    written == text
+      and file_details.resolve_link(file) returned into
+      and io.is_within(into, tree) returned false
+      and io.is_within(into, history_file.path_in(history)) returned false
+      and was_surveyed(into, fresh) returned false
+  }
+
   {
     // `is_within` doesn't follow a link to a file that's still missing, but a save does.
     target = file_details.resolve_link(file)
