@@ -3,7 +3,8 @@
 ## Open questions
 - **May the report be saved in the tree, or over the history's file?** The ticket says that FILE is
   any path, but those would break rules 6 and 7, which it doesn't name. So both are refused, even by
-  way of a symbolic link, as a report that can't be saved.
+  way of a symbolic link, as is a hard link to a surveyed file. So are pipes and streams such as
+  `/dev/fd/3`, which could be left with part of a report, against rule 14.
 - **Should `--report` also refuse the run log, or a list?** The ticket says that a file that's
   already there is replaced, and no rule protects those, so they're replaced like any other.
 
@@ -74,5 +75,6 @@ and nor is a folder that leaves, returns and then gains or loses an entry, all b
 - A file stops counting as left out once a later run has probably copied it, even if it's in doubt.
 - Of two incremental runs that are logged at the same time, one with a list counts as the earlier.
 - A saved report keeps the mode of the file that it replaces, and a new one goes by the umask. If
-  FILE is a symbolic link, what it leads to is replaced, and the link stays.
+  FILE is a symbolic link, what it leads to is replaced, and the link stays. A link that's in
+  the history folder can't lead out of it. A read-only FILE can't be saved to.
 - If surveys at the same time save to one FILE, it ends with the whole report of the last to save.

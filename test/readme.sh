@@ -37,7 +37,11 @@ expect 'missing   ./two\\x0alines  (not in the list'
 for time in first second; do
   . ./block-2
   survey 0 --lists lists
+  mv tonight.txt $time.txt
 done
+
+grep -q '8 of 9 files will be at risk' first.txt
+grep -q '0 of 9 files will be at risk' second.txt
 
 mkdir restored
 for archive in archives/*; do tar -xf "$archive" -C restored; done
