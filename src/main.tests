@@ -415,6 +415,7 @@ fn during_a_survey(surveying: Str = command, meanwhile: concurrent fn()) {
 }
 
 test "a slow survey doesn't save over what a later one saw" with scenarios {
+  set_time_limit(120s)
   with_tree(() => {
     during_a_survey(() => {
       write_file("tree/other/late", "3")
@@ -442,6 +443,7 @@ test "folders that swap names during one survey are found by the next" with scen
 }
 
 test "two surveys that save to one file leave a whole report" with scenarios {
+  set_time_limit(120s)
   with_tree(() => {
     before = undated(run_command(command).stdout)
     during_a_survey(surveying: "{command} --report report", meanwhile: () => {
