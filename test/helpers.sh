@@ -45,6 +45,22 @@ copy_proposed_folders() {
   while IFS= read -r folder; do back_up "copied $folder" "$folder"; done < out
 }
 
-stamps() { find tree -printf '%p %s %T@ %C@\n' | sort; }
+stamps() { find tree/ -printf '%p %s %T@ %C@\n' | sort; }
 
 skip() { echo "$1" > "$SKIP_FILE"; exit 0; }
+
+# Usage: readme_commands TEXT. Prints the block of README.md's commands that has this text.
+readme=$(dirname "$0")/../README.md
+readme_commands() {
+  awk -v RS= -v text="$1" '/^    / && index($0, text) { print; n++ } END { exit n != 1 }' "$readme"
+}
+
+# Lets README.md's commands run in this folder. They have other names for the tree and the log.
+use_readme_names() {
+  mkdir bin results
+  printf '#!/bin/sh\nexec "$PROGRAM" "$@"\n' > bin/backup-misses
+  chmod +x bin/backup-misses
+  PATH=$PWD/bin:$PATH
+  ln -s results tree
+  ln -s runs.log runs
+}

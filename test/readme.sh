@@ -3,24 +3,18 @@
 set -eu
 . "$(dirname "$0")/helpers.sh"
 
-# Each indented block of that section goes in a file of its own.
-sed -n '/^## Lists/,/^## How/p' "$(dirname "$0")/../README.md" |
-  awk '/^    / { n += !inside; inside = 1; print > ("block-" n); next } { inside = 0 }'
-mkdir bin
-printf '#!/bin/sh\nexec "$PROGRAM" "$@"\n' > bin/backup-misses
-chmod +x bin/backup-misses
-PATH=$PWD/bin:$PATH
+readme_commands ' full list ' > full.sh
+readme_commands ' extra list ' > extra.sh
+use_readme_names
 
 mkdir -p results/lot
-ln -s results tree  # The helpers have other names for these two.
-ln -s runs.log runs
 for odd in plain 'back\nslash' ' spaces ' '-C' '*' "$(printf 'Pr\374fung')"; do
   echo "$odd" > "results/lot/$odd"
 done
 
 ln -s nowhere results/lot/link
 pause
-. ./block-1
+. ./full.sh
 survey 0 --lists lists
 
 # The incremental run takes a new file, but can't list one with a newline, and misses a rename.
@@ -28,14 +22,14 @@ echo 1 > results/new
 echo 2 > "results/$(printf 'two\nlines')"
 mv results/lot results/shipped
 pause
-sed "s/-C /--newer-mtime=$started -C /; s/ full / incremental /" block-1 | sh -e
+sed "s/-C /--newer-mtime=$started -C /; s/ full / incremental /" full.sh | sh -e
 survey 1 --lists lists
 expect '8 of 9 files will be at risk: 8 missing\.$'
 expect 'missing   ./two\\x0alines  (not in the list'
 
 # The second time, there's nothing to copy.
 for time in first second; do
-  . ./block-2
+  . ./extra.sh
   survey 0 --lists lists
   mv tonight.txt $time.txt
 done
