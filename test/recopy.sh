@@ -39,3 +39,48 @@ replace_link() {
 
 replace_link bench/lot/a ref
 replace_link bench/lot ref/a
+
+# Usage: make_entry KIND PATH ROUND
+make_entry() {
+  case $1 in
+    file) echo "$3" > "$2" ;;
+    folder) mkdir "$2" && echo "$3" > "$2/a" ;;
+    hard-link) ln "results/shipped/only-$3" "$2" ;;
+    relative-link) ln -s "only-$3" "$2" ;;
+    link-to-file) ln -s "$PWD/results/bench/lot/a" "$2" ;;
+    link-to-folder) ln -s "$PWD/results/bench/lot" "$2" ;;
+    link-to-nothing) ln -s "$PWD/results/bench/lot/missing" "$2" ;;
+  esac
+}
+
+# Each kind of entry gives way to each other, in a folder that's copied by itself or with the whole
+# tree. Each round also has one file that no other round has.
+kinds='file folder hard-link relative-link link-to-file link-to-folder link-to-nothing'
+for proposed in ./shipped/ ./; do
+  start
+  full
+  for round in 1 2; do
+    rm -rf results/shipped
+    mkdir results/shipped
+    echo $round > results/shipped/only-$round
+    for first in $kinds; do
+      for second in $kinds; do
+        if [ $round = 1 ]; then kind=$first; else kind=$second; fi
+        make_entry $kind results/shipped/$first-then-$second $round
+      done
+    done
+
+    find results/shipped -exec touch -h -d 2026-01-01 {} +
+    [ $proposed != ./ ] || touch -d 2026-01-01 results/limits
+    stamps > before
+    recopy
+
+    # The tree is as it was, the newest copy is just like it, and no earlier copy is spoiled.
+    stamps | diff before -
+    diff -r --no-dereference results/shipped "$(newest_copy)"
+    find recopied -name only-1 -exec cat {} + > kept
+    echo 1 | diff - kept
+    tail -n 1 runs.log | grep -q " copied $proposed\$"
+    survey 0
+  done
+done
