@@ -28,6 +28,7 @@
     at risk.
 13. The saved report and what's printed come from one and the same survey.
 14. The report's file never holds part of a report. If the survey is refused, it's as it was.
+15. README.md's commands never change the tree, and never log a copy that wasn't made whole.
 
 Rules 1, 2 and 9 have two limits, which the owner has accepted. The top of the tree isn't suspected,
 and nor is a folder that leaves, returns and then gains or loses an entry, all between two surveys.
