@@ -5,6 +5,9 @@ set -eu
 top=$PWD
 strace -o /dev/null true 2> /dev/null || skip "strace can't run here"
 readme_commands ' full list ' > full.sh
+readme_commands ' extra list ' > extra.sh
+readme_commands ' --folders-only |' > loop.sh
+sed 's/-C /--newer-mtime=2020-01-01 -C /; s/ full / incremental /' full.sh > incremental.sh
 
 # Two files are covered by a full run.
 start() {
@@ -34,3 +37,44 @@ grep -q 'lot/a: .*Cannot open' errors
 survey 1 --lists lists
 expect '1 of 2 files will be at risk: 1 missing\.$'
 expect 'missing   ./lot/a  (not in the list of the run'
+
+# Whatever fails, all that a restore could use has to be a true copy, and a file is only safe if it
+# has one. Here no run has copied ./lot/a yet.
+# Usage: expect_only_true_copies FAULT COMMANDS
+expect_only_true_copies() {
+  echo "$2 with $1"
+  cd "$(mktemp -d "$top/case.XXXXXX")"
+  use_readme_names
+  mkdir archives lists recopied
+  echo "$(date -Ins) full" > runs.log
+  pause
+  mkdir results/lot
+  seq 10000 > results/lot/a
+  touch -d 2026-01-01 results/lot/a
+  pause
+  stamps > before
+  run_with "$1" "$2" || [ "$(wc -l < runs.log)" = 1 ]
+  grep -q INJECTED trace
+  stamps | diff before -
+
+  for archive in $(ls archives); do
+    mkdir "recopied/$archive"
+    tar -xf "archives/$archive" -C "recopied/$archive"
+  done
+
+  find recopied -name '*.part' -prune -o -name a -print > copies
+  for copy in $(cat copies); do cmp results/lot/a "$copy"; done
+  if [ -s copies ]; then survey 0 --lists lists; else survey 1 --lists lists; fi
+}
+
+# A read that finds the end too soon is how tar sees that a file has shrunk.
+for commands in full.sh incremental.sh extra.sh; do
+  for fault in read:error=EIO read:error=EIO:when=3 read:retval=0 read:retval=0:when=3 \
+      openat:error=EACCES openat:error=EIO; do
+    expect_only_true_copies $fault $commands
+  done
+done
+
+for fault in read,copy_file_range,ioctl:error=EIO openat:error=EACCES; do
+  expect_only_true_copies $fault loop.sh
+done
