@@ -31,12 +31,14 @@ if run_with read:error=EIO full.sh; then echo "a file that can't be read was log
 grep -q 'lot/a: .*Read error' errors
 cmp earlier.log runs.log
 
-start
-run_with openat:error=EACCES full.sh
-grep -q 'lot/a: .*Cannot open' errors
-survey 1 --lists lists
-expect '1 of 2 files will be at risk: 1 missing\.$'
-expect 'missing   ./lot/a  (not in the list of the run'
+for fault in openat:error=EACCES newfstatat:error=EIO; do
+  start
+  run_with $fault full.sh
+  grep -q 'lot/a: Warning: Cannot' errors
+  survey 1 --lists lists
+  expect '1 of 2 files will be at risk: 1 missing\.$'
+  expect 'missing   ./lot/a  (not in the list of the run'
+done
 
 # Whatever fails, all that a restore could use has to be a true copy, and a file is only safe if it
 # has one. Here no run has copied ./lot/a yet.
