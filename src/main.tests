@@ -330,6 +330,37 @@ test "nothing is printed if the report can't be saved, though files are at risk"
   })
 }
 
+test "the report isn't saved over the run log or a list in use, but may replace an old list"
+    with scenarios {
+  scenarios.run(main, autostart: false, () => {
+    wait(max(0s, Moment.from_seconds(1_800_000_000) - Clock.now()))  // That's in January 2027.
+    write_file("tree/bench-1/a.sor", "0.31\n")
+    write_file("tree/bench-2/b.sor", "0.29\n")
+    log = """
+      2025-12-28T22:00:00+01:00 full list old.txt
+      2026-01-04T22:00:00+01:00 full list sunday.txt\n
+      """
+    sunday = "./bench-1/a.sor\n./bench-2/b.sor\n"
+    write_file("runs", log)
+    write_file("lists/old.txt", "./bench-1/a.sor\n")
+    write_file("lists/sunday.txt", sunday)
+    for (surveying, file) in [
+      (command, "runs"),
+      (files_command, "./lists/sunday.txt"),
+      (list_command, "lists/../runs"),
+    ] {
+      expect run_command("{surveying} --lists lists --report {file}")
+        == refusal("the report can't be saved to {file}: that's the run log, or a list in use")
+    }
+
+    verdict = "After tonight's run, 0 of 2 files will be at risk.\n"
+    expect run_command("{command} --lists lists --report lists/old.txt")
+      == CommandResult { stdout: verdict }
+    expect undated(read_file("lists/old.txt")).ends_with(verdict)
+    expect read_file("runs") == log and read_file("lists/sunday.txt") == sunday
+  })
+}
+
 test "a history file that's a link into the tree is refused" with scenarios {
   with_tree(() => {
     main_host().run_function(() => file_details.make_symlink("tree/planted", "surveys"))
