@@ -210,6 +210,11 @@ fn run(options: Options) -> Outcome {
       and folder == options.history.path()
   }
 
+  // It never replaces a file that was read, which the log and each list in use are.
+  claim before report_file.replace_whole(into, _) {
+    every io.read(input, _) returned _ { io.is_same_file(into, input) returned false }
+  }
+
   // If it's asked for and can't be saved, the run fails with nothing printed.
   claim if options.report is not none and not report_file.save returned _ {
     fails and io.printed() is some(out) and out.is_empty()
