@@ -383,11 +383,12 @@ test "a kill, a power cut or a failing disk loses no earlier survey" with scenar
   })
 }
 
-// The whole report after `rename_lot`, if a failing disk kept one path from the survey.
-fn incomplete_report(runs: Str, unread: Str) -> Text {
-  section = "Couldn't be read, so not checked (1):\n{unread}\n"
-  if unread.starts_with("  ./shipped") {
-    return "{runs}\nAfter tonight's run, 0 of 1 file will be at risk. THE SURVEY IS INCOMPLETE.\n\n{section}"
+// The whole report after `rename_lot`, if a failing disk kept these paths from the survey.
+fn incomplete_report(runs: Str, unread: [Str]) -> Text {
+  section = "Couldn't be read, so not checked ({unread.size}):\n{unread.join("\n")}\n"
+  if unread.any(line => line.starts_with("  ./shipped")) {
+    seen = if unread.any(line => line.starts_with("  ./other")) { "0 files" } else { "1 file" }
+    return "{runs}\nAfter tonight's run, 0 of {seen} will be at risk. THE SURVEY IS INCOMPLETE.\n\n{section}"
   }
 
   """
@@ -418,7 +419,10 @@ test "a kill, a power cut or a failing disk leaves the old report or a whole new
       lines = saved.lines()
       if ended.stdout != "" { expect ended.stdout == "{lines[1]}\n" }
       expect saved == match lines.find_where(line => line.starts_with("Couldn't be read")) {
-        some(at) => incomplete_report(complete.lines()[0], lines[at + 1])
+        some(at) => {
+          section = lines[at + 1..]
+          incomplete_report(complete.lines()[0], section[..section.find("") else section.size])
+        }
         none => complete
       }
     })
