@@ -1,12 +1,7 @@
 # Notes
 
 ## Open questions
-- **May the report be saved in the tree, or over the history's file?** The ticket says that FILE is
-  any path, but those would break rules 6 and 7, which it doesn't name. So both are refused, even by
-  way of a symbolic link, as is a hard link to a surveyed file. So are pipes and streams such as
-  `/dev/fd/3`, which could be left with part of a report, against rule 14.
-- **Should `--report` also refuse the run log, or a list?** The ticket says that a file that's
-  already there is replaced, and no rule protects those, so they're replaced like any other.
+None.
 
 ## Rules that must always hold
 1. A file is never passed as safe unless a run copied it, as it is now and where it is now, or
@@ -29,6 +24,7 @@
 13. The saved report and what's printed come from one and the same survey.
 14. The report's file never holds part of a report. If the survey is refused, it's as it was.
 15. README.md's commands never change the tree, and never log a copy that wasn't made whole.
+16. Saving a report never changes the run log, or a list that the survey reads.
 
 Rules 1, 2 and 9 have two limits, which the owner has accepted. The top of the tree isn't suspected,
 and nor is a folder that leaves, returns and then gains or loses an entry, all between two surveys.
@@ -78,4 +74,5 @@ and nor is a folder that leaves, returns and then gains or loses an entry, all b
 - A saved report keeps the mode of the file that it replaces, and a new one goes by the umask. If
   FILE is a symbolic link, what it leads to is replaced, and the link stays. A link that's in
   the history folder can't lead out of it. A read-only FILE can't be saved to.
+- A hard link to a surveyed file, to the run log or to a list in use is refused as FILE too.
 - If surveys at the same time save to one FILE, it ends with the whole report of the last to save.

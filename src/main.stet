@@ -202,7 +202,7 @@ fn run(options: Options) -> Outcome {
 
   // What's saved is a whole report of that survey, so a survey that's refused saves nothing. It
   // goes where the user said, and is kept from the tree and the history that the user named.
-  claim before report_file.save(file, text, tree, shown, folder) {
+  claim before report_file.save(file, text, tree, shown, folder, _) {
     (any report.write(_, _, _, _, _) returned written { text == written })
       and (any record_survey(_, _, _) returned (fresh, _) { shown == fresh })
       and options.report?.path() == some(file)
@@ -210,9 +210,9 @@ fn run(options: Options) -> Outcome {
       and folder == options.history.path()
   }
 
-  // It never replaces a file that was read, which the log and each list in use are.
-  claim before report_file.replace_whole(into, _) {
-    every io.read(input, _) returned _ { io.is_same_file(into, input) returned false }
+  // It's also kept from every file that was read, which the log and each list in use are.
+  claim before report_file.save(_, _, _, _, _, inputs) {
+    every io.read(input, _) returned _ { inputs.any(kept => kept == input) }
   }
 
   // If it's asked for and can't be saved, the run fails with nothing printed.
@@ -234,7 +234,8 @@ fn run(options: Options) -> Outcome {
   }
 
   entries = run_log.parse(io.read(options.runs.path()), Clock.now())
-  backup = Backup(entries, run_lists.load(options.lists?.path(), lists_in_use(entries)))
+  list_names = lists_in_use(entries)
+  backup = Backup(entries, run_lists.load(options.lists?.path(), list_names))
   (fresh, history) = record_survey(options.tree.path(), options.history.path(), backup.full_run)
   found = findings.assess(backup, history, fresh.files, fresh.finished)
   at_risk = found.at_risk.map(risk => risk.file.path)
@@ -253,6 +254,7 @@ fn run(options: Options) -> Outcome {
       options.tree.path(),
       fresh,
       options.history.path(),
+      [options.runs.path()] + run_lists.files_of(options.lists?.path(), list_names),
     ) catch reason {
       fail ReportNotSaved { file: file.text(), reason }
     }

@@ -1,15 +1,17 @@
-// Saves the report where the user says, unless that would harm the tree or the history.
+// Saves the report where the user says, unless that would harm the tree, the history or the
+// record of the runs.
 import file_details
 import io
 import ./history_file
 import ./survey { Survey }
 
-pub type NotSaved = in_tree | over_history | unwritable(io.Error)
+pub type NotSaved = in_tree | over_history | over_input | unwritable(io.Error)
 
 pub fn NotSaved.message(self) -> Text {
   match self {
     :in_tree => "it has to be kept outside the tree"
     :over_history => "that's the history's own file"
+    :over_input => "that's the run log, or a list in use"
     :unwritable(e) => "{e.reason}"
   }
 }
@@ -25,8 +27,9 @@ fn was_surveyed(file: Path, fresh: Survey) -> Bool {
 // always renames a whole file into place, or else fails.
 fn replace_whole(file: Path, text: Str) { io.save_with(file, fill: add => add(text)) }
 
-// `fresh` is the survey of `tree`, and `history` is the history's folder.
-pub fn save(file: Path, text: Str, tree: Path, fresh: Survey, history: Path) {
+// `fresh` is the survey of `tree`, and `history` is the history's folder. `inputs` are the run log
+// and the lists that were read.
+pub fn save(file: Path, text: Str, tree: Path, fresh: Survey, history: Path, inputs: [Path]) {
   // Nothing is written but the whole text, where `file` leads, once that's been found to be
   // harmless.
   claim never uses files except [files.read, replace_whole]
@@ -37,6 +40,7 @@ pub fn save(file: Path, text: Str, tree: Path, fresh: Survey, history: Path) {
       and io.is_within(into, tree) returned false
       and io.is_within(into, history_file.path_in(history)) returned false
       and was_surveyed(into, fresh) returned false
+      and every input in inputs { io.is_same_file(into, input) returned false }
   }
 
   {
@@ -44,6 +48,10 @@ pub fn save(file: Path, text: Str, tree: Path, fresh: Survey, history: Path) {
     target = file_details.resolve_link(file)
     if io.is_within(target, tree) or was_surveyed(target, fresh) { fail NotSaved.in_tree }
     if io.is_within(target, history_file.path_in(history)) { fail NotSaved.over_history }
+    for input in inputs {
+      if io.is_same_file(target, input) { fail NotSaved.over_input }
+    }
+
     replace_whole(target, text)
   } catch io.Error(e) {
     fail NotSaved.unwritable(e)

@@ -9,7 +9,9 @@ fn make_site() {
   io.save("reports/old", "last night's longer report")
 }
 
-fn save_to(file: Path) { save(file, "report", "tree", survey.walk("tree"), "history") }
+fn save_to(file: Path) {
+  save(file, "report", "tree", survey.walk("tree"), "history", [])
+}
 
 const places: List<Text> = ["new", "reports/old", "tree.txt", "history/surveys.txt"]
 

@@ -35,14 +35,24 @@ fn parse(contents: [u8]) -> Set<Text> {
   paths
 }
 
+fn path_in(folder: Path, name: Str) -> Path { "{folder}/{name}" }
+
+// Returns the files that `load` reads.
+pub fn files_of(folder: Path?, names: [Text]) -> List<Path> {
+  lists = folder else return []
+  names.map(name => path_in(lists, name))
+}
+
 fn read_list(folder: Path?, name: Str) -> Set<Text> {
   lists = folder else fail Problem.no_folder
   if name.has('/') { fail Problem.slash_in_name }
-  parse(io.read("{lists}/{name}"))
+  parse(io.read(path_in(lists, name)))
 }
 
 // Returns the lists by name. The folder is only needed if there are any.
 pub fn load(folder: Path?, names: [Text]) -> Map<Text, Listed> uses files.read {
+  claim every io.read(path, _) returned _ { files_of(folder, names).any(file => file == path) }
+
   var lists = Map<Text, Listed>()
   for name in names {
     if lists.has(name) { continue }

@@ -49,7 +49,7 @@ expect_saved reports/first
 
 # Usage: refused FILE REASON
 refused() {
-  survey 2 --files-only --report "$1" 2> errors
+  survey 2 --lists lists --files-only --report "$1" 2> errors
   [ ! -s out ]
   grep -q "the report can't be saved to $1: .*$2" errors || { cat errors; exit 1; }
 }
@@ -75,3 +75,28 @@ for file in tree/new tree/bench-2/c.sor to-missing to-folder/new to-folder/../ne
 done
 
 stamps | diff before -
+
+# The run log and the lists in use are kept, whichever side a link is on.
+mv runs real-runs
+ln -s real-runs runs
+: > lists/real-monday
+: > lists/tuesday
+ln -s real-monday lists/monday
+for day in monday tuesday; do echo "$(date -Ins) incremental list $day" >> runs; done
+ln -s runs to-runs
+ln -s lists to-lists
+ln -s lists/tuesday to-list
+ln real-runs hard-runs
+cat runs lists/* > before
+for file in runs real-runs to-runs "$PWD/runs" lists/../runs hard-runs lists/monday \
+    lists/real-monday ./lists//tuesday to-lists/tuesday to-list; do
+  refused "$file" 'the run log, or a list in use'
+done
+
+cat runs lists/* | cmp before -
+survey 1 --lists lists --report lists/wednesday
+
+# A log that comes through a pipe doesn't keep the report from being saved.
+cat runs | "$PROGRAM" tree --runs /dev/stdin --history history --lists lists --report piped > out ||
+  [ $? = 1 ]
+[ -s piped ]
