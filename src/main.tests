@@ -90,6 +90,34 @@ test "setting folders' dates between runs raises no alarm" with scenarios {
   })
 }
 
+fn wait_until(time: Moment) { wait(time - Clock.now()) }
+
+test "a folder that's away for a run is in doubt, if the logged time may be just after a survey"
+    with scenarios {
+  with_tree(() => {
+    second = Moment.from_seconds(1_900_000_000)
+    wait_until(second + 100ms)
+    expect run_command(list_command) == CommandResult {}
+    main_host().run_function(() => io.rename("tree/lot", "away"))
+    wait_until(second + 2.5s)
+    main_host().run_function(() => io.rename("away", "tree/lot"))
+    wait(1m)
+
+    (logged, is_safe) = each(
+      ("2030-03-17T17:46:40,500000000+00:00", false),
+      ("2030-03-17T17:46:40+00:00", false),
+      ("2030-03-17T17:46+00:00", false),
+      ("2030-03-17T17+00:00", false),
+      ("2030-03-17T17:46:39+00:00", true),
+      ("2030-03-17T17:46:40,000000000+00:00", true),
+    )
+    main_host().run_function(() => io.append_lines("runs", "{logged} full\n"))
+    report = run_command(command)
+    expect report.exit_code == if is_safe { 0 } else { 1 }
+    expect report.stdout.contains("in doubt  ./lot/x") == not is_safe
+  })
+}
+
 test "a file that's dated in the future is listed, with no folder and exit code 0" with scenarios {
   with_tree(() => {
     set_date("tree/lot/x", each(1h, 20_000 * 365 * 24h))
