@@ -1,6 +1,7 @@
 // Plays generated histories against a backup that really copies, and compares the findings with
 // what its restore would get wrong.
 import random
+import zone
 import ./findings { Risk }
 import ./proposal
 import ./run_log { Entry, Kind }
@@ -180,14 +181,38 @@ test "stamping folders between runs changes no finding, and adds no record for a
 // When a folder's stamps allow that it was away, with both ends included.
 data Span { folder: Text, start: Moment, end: Moment }
 
+// A line of the log, whose time stands for each moment from `first` to `last`.
+data Line { text: Text, kind: Kind, first: Moment, last: Moment }
+
+table Precision | step: Duration | pattern: Str {
+  exact         | 1us            | "%Y-%m-%dT%H:%M:%S.%6fZ"
+  second        | 1s             | "%Y-%m-%dT%H:%M:%SZ"
+  minute        | 1m             | "%Y-%m-%dT%H:%MZ"
+  hour          | 1h             | "%Y-%m-%dT%HZ"
+}
+
+fn line_for(started: Moment, kind: Kind, precision: Precision) -> Line {
+  words = match kind {
+    :full => "full"
+    :recopy(folder) => "copied {folder}"
+    else => ""
+  }
+
+  first = started.round_down(precision.step)
+  text = "{zone.format(precision.pattern, started)} {words}\n"
+  Line { text, kind, first, last: first + precision.step - 1us }
+}
+
 // The rule for a file that's older than every run, and is never touched.
-fn should_be_safe(path: Str, spans: [Span], log: [Entry]) -> Bool {
-  reaching = log.filter(run => run.kind is not :recopy(folder) or path.starts_with(folder))
+fn should_be_safe(path: Str, spans: [Span], log: [Line]) -> Bool {
+  in_use = log.filter(run => not log.any(later => later.kind is :full and later.first > run.first))
+  reaching = in_use.filter(run => run.kind is not :recopy(folder) or path.starts_with(folder))
   doubts = spans.filter(span => {
-    path.starts_with(span.folder) and reaching.any(run => span.start <= run.started <= span.end)
+    path.starts_with(span.folder)
+      and reaching.any(run => max(span.start, run.first) <= min(span.end, run.last))
   })
 
-  reaching.any(run => run.kind is not :incremental and doubts.all(span => span.end < run.started))
+  reaching.any(run => run.kind is not :incremental and doubts.all(span => span.end < run.first))
 }
 
 test "whatever the log comes to say, just the files that a run may have missed are in doubt" (
@@ -196,6 +221,8 @@ test "whatever the log comes to say, just the files that a run may have missed a
   paths: List<Str> = ["./0", "./a/0", "./a/c/0", "./ab/0", "./ab/c/0"]
   var rng = random.new(seed), site = Site(paths), spans = List<Span>()
   full_run = site.log[0]
+  (precisions, lateness) = each((1, 0s), (2, 500ms), (4, 0s), (4, 20s))
+  site.tree.now += lateness
   var surveyed = site.survey().started
   for _ in 0..8 {
     var stamps = Map<Text, Moment>()
@@ -209,9 +236,9 @@ test "whatever the log comes to say, just the files that a run may have missed a
       spans.push(Span { folder, start: surveyed, end: min(own, above) })
     }
 
-    // The log is written afresh. Everything happens on the minute, so there are many ties.
+    // The log is written afresh. Everything happens whole minutes apart, so there are many ties.
     minutes = (site.tree.now - full_run.started).seconds() / 60
-    site.log = [full_run]
+    var log: List<Line> = [line_for(full_run.started, :full, :exact)]
     for _ in 0..rng.below(5) {
       kind: Kind = match rng.below(6) {
         0 => :full
@@ -219,14 +246,16 @@ test "whatever the log comes to say, just the files that a run may have missed a
         else => :recopy(any_folder(edit rng))
       }
 
-      site.log.push(Entry { started: site.tree.now - rng.below(minutes) * 1m, kind })
+      started = site.tree.now - rng.below(minutes) * 1m
+      log.push(line_for(started, kind, Precision.all[rng.below(precisions)]))
     }
 
+    site.log = run_log.parse(log.map(line => line.text).join(""), site.tree.now)
     surveyed = site.survey().started
     risks = risks_of(site)
     expect risks.all(risk => risk.evidence.cause() is :unconfirmed)
     for path in paths {
-      expect risks.all(risk => risk.file.path != path) == should_be_safe(path, spans, site.log)
+      expect risks.all(risk => risk.file.path != path) == should_be_safe(path, spans, log)
     }
   }
 }
