@@ -13,7 +13,8 @@ None.
 6. A survey changes nothing in the tree that it looks at.
 7. Earlier surveys aren't lost to a crash, or to another survey at the same time.
 8. A change to a folder's mode or date raises no alarm, unless a run that can reach its files
-   started within the span of the trip that its stamps allow.
+   started within the span of the trip that its stamps allow. Here and in rule 9, a logged time with
+   no fraction stands for any moment of its last written unit.
 9. If a folder's stamps allow that it was away when such a run started, none of its files within
    reach passes as safe until a run after the span, or tonight's, copies it.
 10. A run with a list protects no path that's off the list, and no file that arrived or was touched

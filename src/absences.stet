@@ -25,7 +25,7 @@ spec fn can_reach(run: Run, path: Str) -> Bool {
 }
 
 pub spec fn may_have_missed(run: Run, trip: Trip, path: Str) -> Bool {
-  trip.from <= run.started <= trip.back_by and can_reach(run, path)
+  run.starts_within(trip.from, trip.back_by) and can_reach(run, path)
 }
 
 // Whether this trip of the folder matters to the path, and hadn't ended before a copy was made.
@@ -114,7 +114,7 @@ fn Absences.add_trip(edit self, folder: Str, trip: Trip, backup: Backup) {
       == ((old self).doubts(path, copied) or casts_doubt(backup, folder, trip, path, copied))
   }
 
-  runs = backup.runs_between(trip.from, trip.back_by)
+  runs = backup.runs_within(trip.from, trip.back_by)
   for index, run in runs {
     invariant every path: Text, copied: Moment {
       @doubts(path, copied)

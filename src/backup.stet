@@ -1,5 +1,5 @@
 // The runs that a restore would use, and what each of them copies.
-import ./run_log { Entry }
+import ./run_log { Entry, Precision }
 import ./run_lists { Listed }
 import ./tree_paths { is_within }
 
@@ -7,7 +7,18 @@ import ./tree_paths { is_within }
 pub type Scope = everything | modified_after(Moment) | folder(Text) | nothing
 
 // A run with a list copied just what's on that, whatever its scope.
-pub data Run { started: Moment, scope: Scope, list: Listed? }
+pub data Run { started: Moment, precision: Precision, scope: Scope, list: Listed? }
+
+// Whether any moment that the run's logged time stands for is in a span, with both ends included.
+pub fn Run.starts_within(self, from: Moment, until: Moment) -> Bool {
+  claim if from <= until {
+    result == any time: Moment {
+      from <= time <= until and (time == @started or @started < time < @started + @precision.unit)
+    }
+  }
+
+  @started <= until and (from <= @started or from < @started + @precision.unit)
+}
 
 fn Scope.includes(self, path: Str, modified: Moment) -> Bool {
   match self {
@@ -59,17 +70,20 @@ spec fn is_as_logged(run: Run, entry: Entry, log: [Entry], lists: Map<Text, List
     none => run.list is none
   }
 
-  run.started == entry.started and has_its_list and match entry.kind {
-    :full => run.scope is :everything
-    :extra => run.scope is :nothing
-    :recopy(logged) => run.scope is :folder(folder) and folder == logged
-    :incremental => run.scope is :modified_after(cutoff)
-      and cutoff <= run.started
-      and has_backup_at(log, cutoff)
-      and every other in log {
-        other.kind is :recopy(_) | :extra or not (cutoff < other.started < run.started)
-      }
-  }
+  run.started == entry.started
+    and run.precision == entry.precision
+    and has_its_list
+    and match entry.kind {
+      :full => run.scope is :everything
+      :extra => run.scope is :nothing
+      :recopy(logged) => run.scope is :folder(folder) and folder == logged
+      :incremental => run.scope is :modified_after(cutoff)
+        and cutoff <= run.started
+        and has_backup_at(log, cutoff)
+        and every other in log {
+          other.kind is :recopy(_) | :extra or not (cutoff < other.started < run.started)
+        }
+    }
 }
 
 fn latest_full_run(log: [Entry]) -> Moment {
@@ -158,7 +172,8 @@ pub fn Backup.new(log: [Entry], lists: Map<Text, Listed> = Map()) -> Backup {
       :extra => :nothing
     }
 
-    runs.push(Run { started: entry.started, scope, list: entry.list.map(name => lists[name]) })
+    list = entry.list.map(name => lists[name])
+    runs.push(Run { started: entry.started, precision: entry.precision, scope, list })
     if entry.kind is :incremental { cutoff = entry.started }
   }
 
@@ -180,6 +195,16 @@ pub fn Backup.runs_between(self, from: Moment, until: Moment) -> [Run] {
 
   later = @runs[@runs.partition_point(run => run.started < from)..]
   later[..later.partition_point(run => run.started <= until)]
+}
+
+// Returns the runs that count as starting within a trip's span.
+pub fn Backup.runs_within(self, from: Moment, until: Moment) -> List<Run> {
+  claim every run in result { @runs.has(run) and run.starts_within(from, until) }
+  claim every run in @runs {
+    if run.starts_within(from, until) { result.has(run) }
+  }
+
+  @runs_between(from - Precision.hour.unit, until).filter(run => run.starts_within(from, until))
 }
 
 // Whether a run copied a file with this date that was at this path after `from` and up to `until`.

@@ -1,15 +1,15 @@
 // Finds the run that failed to copy a file, though it was there to be copied.
-import ./backup { Backup }
+import ./backup { Backup, Run }
 import ./history { History, Stay }
 import ./survey { Version }
 import ./tree_paths
 
-// Whether a trip that matters to the file may have had it away at this time. One that doesn't
+// Whether a trip that matters to the file may have had it away for this run. One that doesn't
 // matter changes no file's cause.
-fn may_have_been_away(backup: Backup, history: History, path: Str, time: Moment) -> Bool {
+fn may_have_been_away(backup: Backup, history: History, path: Str, run: Run) -> Bool {
   tree_paths.folders_above(path).any(folder => history.folders[folder].trips.any(trip => {
-    trip.from <= time <= trip.back_by
-      and backup.runs_between(trip.from, trip.back_by).any(run => run.reaches(path))
+    run.starts_within(trip.from, trip.back_by)
+      and backup.runs_within(trip.from, trip.back_by).any(other => other.reaches(path))
   }))
 }
 
@@ -33,7 +33,7 @@ pub fn latest_run(
   latest = try backup.runs.last_where(run => {
     alike.any(stay => stay.latest_start() < run.started <= stay.last_seen)
       and run.leaves_out(path, now.modified)
-      and not may_have_been_away(backup, history, path, run.started)
+      and not may_have_been_away(backup, history, path, run)
   })
 
   if alike.any(stay => was_copied_since(backup, path, stay, latest.started)) { return none }

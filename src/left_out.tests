@@ -1,4 +1,4 @@
-import ./run_log { Kind }
+import ./run_log { Kind, Precision }
 import ./site { Site }
 
 // Takes a fresh survey first.
@@ -92,6 +92,17 @@ test "a trip clears the blame only if it spans the run, and matters to the file"
   if matters { site.run_incremental() }
   for folder in ["./a/", "./"] { site.tree.chmod(folder) }
   expect blamed(edit site, "./a/x") == if spans_the_run and matters { none } else { some(full) }
+}
+
+test "a run spans the trip if the unit of its logged time does" {
+  var site = Site(["./a/x"])
+  full = copy_nothing(edit site, :full)
+  precision = each(Precision.all)
+  site.log[1].precision = precision
+  _ = site.survey()  // That's just as the run's minute ends.
+  site.run_incremental()
+  for folder in ["./a/", "./"] { site.tree.chmod(folder) }
+  expect blamed(edit site, "./a/x") == if precision is :hour { none } else { some(full) }
 }
 
 test "a file that's first found after a trip may have come with its folder" {

@@ -14,8 +14,17 @@ pub type Kind =
   | recopy(folder: Text)  // one folder was copied again, whatever its files' dates
   | extra                 // some files were copied again, which its list names
 
+// A time with no fraction stands for the whole of its last written unit, when it's compared with a
+// trip's span.
+pub table Precision | unit: Duration {
+  exact             | 0s
+  second            | 1s
+  minute            | 1m
+  hour              | 1h
+}
+
 // `list` is the name of the list of what the run really copied.
-pub data Entry { started: Moment, kind: Kind, list: Text? = none }
+pub data Entry { started: Moment, kind: Kind, list: Text? = none, precision: Precision = :exact }
 
 pub table Problem | message: Str {
   bad_time        | "expected a time with its offset, such as 2027-01-04T22:00:00+01:00"
@@ -48,13 +57,31 @@ fn parse_listed(text: Str) -> (Kind, Str)? {
   (kind, name.trim())
 }
 
+const separators = ascii_set("Tt")
+const clock_chars = ascii_set("0123456789:.,")
+
+// `time` is in ISO 8601, where the time of day comes between a T and the offset.
+fn precision_of(time: Str) -> Precision {
+  separator = time.find_in(separators) else fail Problem.bad_time
+  clock = time.bytes[separator + 1..]
+  match clock[..clock.skip(0, clock_chars)].count(byte => byte.is_digit()) {
+    2 => :hour
+    4 => :minute
+    6 => :second
+    else => :exact
+  }
+}
+
 fn parse_entry(line: Str, now: Moment) -> Entry {
   (time, rest) = line.cut(' ')
   started = zone.parse_iso8601(time)?.moment() else fail Problem.bad_time
   if started > now { fail Problem.in_future }
-  words = (rest else "").trim()
-  if parse_listed(words) is some((kind, name)) { return Entry { started, kind, list: name } }
-  Entry { started, kind: parse_kind(words) }
+  (precision, words) = (precision_of(time), (rest else "").trim())
+  if parse_listed(words) is some((kind, name)) {
+    return Entry { started, kind, list: name, precision }
+  }
+
+  Entry { started, kind: parse_kind(words), precision }
 }
 
 pub fn parse(contents: [u8], now: Moment) -> List<Entry> {

@@ -10,18 +10,36 @@ test "reads each kind of run, and skips comments and blank lines" {
     1970-01-01T00:00:40Z copied bench 2/lot-7\n
     """
   expect parse(log, now) == [
-    Entry { started: Moment.from_seconds(10), kind: :full },
+    Entry { started: Moment.from_seconds(10), kind: :full, precision: :second },
     Entry { started: Moment.from_ms(20_500), kind: :incremental },
-    Entry { started: Moment.from_seconds(30), kind: :incremental },
-    Entry { started: Moment.from_seconds(40), kind: :recopy("./bench 2/lot-7/") },
+    Entry { started: Moment.from_seconds(30), kind: :incremental, precision: :second },
+    Entry {
+      started: Moment.from_seconds(40),
+      kind: :recopy("./bench 2/lot-7/"),
+      precision: :second,
+    },
   ]
+}
+
+test "a time is as precise as its last written unit, however it's spelled" {
+  (clock, precision) = each(
+    ("10", Precision.hour),
+    ("10:00", Precision.minute),
+    ("10:00:00", Precision.second),
+    ("10:00:00.0", Precision.exact),
+    ("10:00:00,000000000", Precision.exact),
+  )
+  extended = "{each("1970-01-01", "1970-W01-4", "1970-001")}{each("T", "t")}{clock}"
+  time = each(extended, extended.replace("-", "").replace(":", ""))
+  offset = each("Z", "+01", "-01:00", "+0100", "+01:00[Etc/GMT-1]")
+  expect parse("{time}{offset} full\n", now)[0].precision == precision
 }
 
 test "a list's name is the rest of its line" {
   (word, kind) = each(("full", Kind.full), ("incremental", Kind.incremental), ("extra", Kind.extra))
   name = each("a.txt", "by  hand", "list full", "a/b")
   expect parse("1970-01-01T00:00:00Z {word} list {name}\r\n", now)
-    == [Entry { started: Moment.epoch(), kind, list: name }]
+    == [Entry { started: Moment.epoch(), kind, list: name, precision: :second }]
 }
 
 test "an extra run needs a list, and a list needs a name and a kind of run" {
