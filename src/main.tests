@@ -128,6 +128,39 @@ test "a file that's dated in the future is listed, with no folder and exit code 
   })
 }
 
+test "a future file that a run left out is at risk until a logged run copies it" with scenarios {
+  files: [(Str, [u8])] = [("tree/bench/a.sor", "1"), ("tree/bench/early.sor", "2")]
+  scenarios.run(main, autostart: false, files: files, () => {
+    until_2099 = Moment.from_seconds(4_070_908_800) - Clock.now()
+    set_date("tree/bench/early.sor", until_2099)
+    write_file("lists/full", "./bench/a.sor\n")
+    log_run("full list full")
+    report = run_command("{command} --lists lists")
+    expect report.exit_code == 1
+    for part in [
+      "\nAfter tonight's run, 1 of 2 files will be at risk: 1 missing.\n",
+      "\nLeft out by a run (1):\n  missing   ./bench/early.sor  (not in the list of the run at ",
+      "over and over (1):\n  ./bench/early.sor  (until 2099-01-01 00:00:00)\n",
+      "\nFolders to copy again (1):\n  ./bench/  (2 files, 2 B, 1 at risk)\n",
+    ] {
+      expect report.stdout.contains(part)
+    }
+
+    with_lists = "{files_command} --lists lists"
+    expect run_command(with_lists) == CommandResult { exit_code: 1, stdout: "./bench/early.sor\0" }
+
+    write_file("lists/extra", "./bench/early.sor\n")
+    log_run("extra list extra")
+    write_file("lists/empty", "")
+    log_run("incremental list empty")
+    expect run_command(with_lists) == CommandResult {}
+
+    write_file("tree/bench/later.sor", "3")
+    set_date("tree/bench/later.sor", until_2099)
+    expect run_command(with_lists) == CommandResult {}
+  })
+}
+
 test "a folder that can't be read makes the survey incomplete" with scenarios {
   with_tree(() => {
     main_host().run_function(() => file_details.chmod("tree/lot", 0))
