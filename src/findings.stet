@@ -3,7 +3,7 @@ import ./absences { Absence, Absences, is_doubted, may_have_missed, settled_by }
 import ./backup { Backup, Run }
 import ./clocks
 import ./history { History, Origin, Stay, Trip, file_follows, file_stays }
-import ./left_out
+import ./left_out { was_left_out }
 import ./restore { Holding }
 import ./survey { File, Folder, Survey, lists_all_above }
 import ./tree_paths
@@ -335,6 +335,15 @@ pub spec fn Findings.are_exact(
 // `files` are those of the latest survey in the history, which finished at `now`.
 pub fn assess(backup: Backup, history: History, files: [File], now: Moment) -> Findings {
   claim result.are_exact(backup, history, files, now)
+
+  // Whatever its date, a file that a run left out only passes if a logged run has copied it.
+  claim every file in files {
+    if history.last_stay(file.path) is some(stay)
+        and was_left_out(backup, history, file.path, stay.version) {
+      result.at_risk.any(risk => risk.file == file)
+        or any run in backup.runs { restore.is_copy(run, file.path, stay) }
+    }
+  }
 
   lags = clocks.find_slow(files.map(file => arrival_of(history, file)))
   all_absences = Absences(backup, history)

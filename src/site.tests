@@ -14,6 +14,7 @@ pub data Site {
   copies: Map<Text, Moment> = Map(),  // the contents that a restore would put at each path
   previous_run: Moment = Moment.epoch(),
   left_out: Map<(Text, Moment), Moment> = Map(),  // by path and date, the run that failed on it
+  failures: Map<(Text, Moment), Moment> = Map(),  // the same, though a run may since have copied it
   keeps_lists: Bool = false,  // whether generated histories have runs with lists
 }
 
@@ -36,7 +37,7 @@ pub fn Site.is_due(self, kind: Kind, path: Str) -> Bool {
 }
 
 fn Site.run(edit self, kind: Kind, selects: fn(Str, Node) -> Bool) {
-  if kind is :full { (@copies, @left_out) = (Map(), Map()) }
+  if kind is :full { (@copies, @left_out, @failures) = (Map(), Map(), Map()) }
   @log.push(Entry { started: @tree.tick(), kind })
   for path, node in @tree.nodes {
     if selects(path, node) {
@@ -44,6 +45,7 @@ fn Site.run(edit self, kind: Kind, selects: fn(Str, Node) -> Bool) {
       _ = @left_out.swap_remove((path, node.modified))
     } else if @is_due(kind, path) {
       @left_out[(path, node.modified)] = @tree.now
+      @failures[(path, node.modified)] = @tree.now
     }
   }
 }
@@ -81,6 +83,12 @@ pub fn Site.survey(edit self, locked: Str? = none) -> Survey {
 }
 
 pub fn Site.backup(self) -> Backup { Backup(@log, @lists) }
+
+// Whether a run has failed on the file, so that tonight's may too, and it has no true copy.
+pub fn Site.is_failing(self, path: Str) -> Bool {
+  node = @tree.nodes[path]
+  @failures.has((path, node.modified)) and @copies.get(path) != node.written
+}
 
 // Returns the files that a restore would get wrong after one more incremental run, in order.
 pub fn Site.truly_missed(self) -> List<Text> {

@@ -11,6 +11,7 @@ import ./world { World }
 
 const folders: List<Text> = ["./a/", "./ab/", "./a/c/", "./ab/c/", "outside/a/"]
 const ages: List<Duration> = [0s, 0s, 3m, 900h, -5m]
+const far_future = Moment.from_seconds(4_070_908_800)
 
 fn any_folder(edit rng: random.Rng) -> Text { folders[rng.below(folders.size)] }
 
@@ -148,6 +149,21 @@ test "with a survey after each run, a file is called left out just if it was" (s
     for risk in risks_of(site) {
       expect risk.left_out_at == site.left_out.get((risk.file.path, risk.file.version.modified))
     }
+  }
+}
+
+test "a file that a run failed on is found until it has a true copy, whatever its date" (
+  seed: u32,
+) {
+  var rng = random.new(seed), site = Site(["./a/0", "./a/c/0", "./ab/0"])
+  site.keeps_lists = true
+  for _ in 0..40 {
+    if rng.below(4) == 0 { site.tree.write_dated(any_file(edit rng), far_future) }
+    runs = site.log.size
+    act(edit site, edit rng, is_watched: true)
+    if site.log.size > runs { _ = site.survey() }
+    found = risks_of(site).map(risk => risk.file.path)
+    for path in site.files().filter(path => site.is_failing(path)) { expect found.has(path) }
   }
 }
 
