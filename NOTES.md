@@ -1,7 +1,10 @@
 # Notes
 
 ## Open questions
-None.
+- **Does a file that a run left out stay so, once a later run has copied it and it's then touched?**
+  README.md's "left out" ends with that copy, but the ticket says that only a good copy makes such a
+  file safe from then on, and after a `chmod` nothing shows that the copy is good. So if it's dated
+  after the last backup, it's in doubt under "Left out by a run" until a logged run copies it again.
 
 ## Rules that must always hold
 1. A file is never passed as safe unless a run copied it, as it is now and where it is now, or
@@ -26,6 +29,7 @@ None.
 14. The report's file never holds part of a report. If the survey is refused, it's as it was.
 15. README.md's commands never change the tree, and never log a copy that wasn't made whole.
 16. Saving a report never changes the run log, or a list that the survey reads.
+17. A file that a run left out is never passed as safe on the strength of tonight's run.
 
 Rules 1, 2 and 9 have two limits, which the owner has accepted. The top of the tree isn't suspected,
 and nor is a folder that leaves, returns and then gains or loses an entry, all between two surveys.
@@ -44,7 +48,8 @@ and nor is a folder that leaves, returns and then gains or loses an entry, all b
   different lags in one folder or five in the tree. Old files that trickle in more slowly may match
   by chance, and be blamed on a clock.
 - A date in 1980 or earlier is blamed on a clock that was never set.
-- A file that's dated in the future isn't at risk, and doesn't change the exit code.
+- A file that's dated in the future isn't at risk, and doesn't change the exit code, unless a run
+  has left it out.
 - A symbolic link counts as a file, and isn't followed. Pipes, sockets, devices and empty folders
   are ignored. Disks and folders that are mounted in the tree are surveyed.
 - Listing a folder may update its access time, as the disk's mount options say. Nothing else
@@ -70,7 +75,8 @@ and nor is a folder that leaves, returns and then gains or loses an entry, all b
 - A run with a list that started within the span of a folder's trip still left out a file that both
   surveys found untouched. It didn't if another run in that span can reach the file, or if the file
   is new or touched since the earlier survey.
-- A file stops counting as left out once a later run has probably copied it, even if it's in doubt.
+- A file stops counting as left out once a later run has probably copied it, even if it's in doubt,
+  unless it's dated after the last backup.
 - Of two incremental runs that are logged at the same time, one with a list counts as the earlier.
 - A saved report keeps the mode of the file that it replaces, and a new one goes by the umask. If
   FILE is a symbolic link, what it leads to is replaced, and the link stays. A link that's in

@@ -47,12 +47,9 @@ pub fn Risk.cause(self) -> Cause {
 
 pub data Findings { at_risk: List<Risk>, future: List<File> }
 
-fn stays_at(history: History, path: Str) -> [Stay] {
-  history.files.get(path) else panic("the survey is in the history")
-}
-
 fn latest_stay(history: History, path: Str) -> read Stay {
-  stays_at(history, path).last() else panic("a surveyed file has a stay")
+  stays = history.files.get(path) else panic("the survey is in the history")
+  stays.last() else panic("a surveyed file has a stay")
 }
 
 // How and when a folder last came to its path, counting the absences that matter to one file.
@@ -142,7 +139,7 @@ fn arrival_of(history: History, file: File) -> clocks.Arrival {
 pub spec fn is_safe(backup: Backup, history: History, file: File) -> Bool {
   history.files.get(file.path) is some(stays)
     and stays.last() is some(stay)
-    and (stay.version.modified > backup.cutoff or any run in backup.runs {
+    and (restore.is_copied_tonight(backup, history, file.path, stay) or any run in backup.runs {
       restore.is_copy(run, file.path, stay)
         and not is_doubted(backup, history, file.path, run.started)
     })
@@ -350,11 +347,10 @@ pub fn assess(backup: Backup, history: History, files: [File], now: Moment) -> F
   var at_risk = List<Risk>()
   for file in files {
     absences = all_absences.above(file.path)
-    stays = stays_at(history, file.path)
-    holding = restore.holding(backup, file.path, stays, absences)
+    holding = restore.holding(backup, history, file.path, absences)
     if holding is :current { continue }
     evidence = explain(backup, history, file, absences, holding, lags.get(file.path))
-    left_out_at = left_out.latest_run(backup, history, file.path, file.version, stays)
+    left_out_at = left_out.latest_run(backup, history, file.path, file.version)
     at_risk.push(Risk { file, holding, evidence, left_out_at })
   }
 

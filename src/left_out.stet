@@ -3,7 +3,7 @@ import ./absences { may_have_missed }
 import ./backup { Backup, Run }
 import ./history { History, Stay }
 import ./survey { Version }
-import ./tree_paths { covers }
+import ./tree_paths { FilePath, covers }
 
 // Whether no trip that matters to the path has the run's start in its span.
 spec fn was_in_place(backup: Backup, history: History, path: Str, run: Run) -> Bool {
@@ -16,23 +16,30 @@ spec fn was_in_place(backup: Backup, history: History, path: Str, run: Run) -> B
   }
 }
 
-// Whether a file is known to have been at this path, with the size and date that it has `now`, when
-// a run started that should have copied it, and that run's list lacks it.
+// Whether a run that should have copied the stay's file lacks it, though it's known to have been
+// there.
+spec fn is_left_out_in(backup: Backup, history: History, path: Str, stay: Stay) -> Bool {
+  any run in backup.runs {
+    stay.latest_start() < run.started <= stay.last_seen
+      and run.leaves_out(path, stay.version.modified)
+      and was_in_place(backup, history, path, run)
+  }
+}
+
+// Whether that happened at this path to a file with the size and date that it has `now`.
 pub spec fn was_left_out(backup: Backup, history: History, path: Str, now: Version) -> Bool {
   history.files.get(path) is some(stays) and any stay in stays {
     stay.version.size == now.size
       and stay.version.modified == now.modified
-      and any run in backup.runs {
-        stay.latest_start() < run.started <= stay.last_seen
-          and run.leaves_out(path, now.modified)
-          and was_in_place(backup, history, path, run)
-      }
+      and is_left_out_in(backup, history, path, stay)
   }
 }
 
 // Whether a trip that matters to the file may have had it away for this run. One that doesn't
 // matter changes no file's cause.
-fn may_have_been_away(backup: Backup, history: History, path: Str, run: Run) -> Bool {
+fn may_have_been_away(backup: Backup, history: History, path: FilePath, run: Run) -> Bool {
+  claim result == not was_in_place(backup, history, path, run)
+
   tree_paths.folders_above(path).any(folder => history.folders[folder].trips.any(trip => {
     run.starts_within(trip.from, trip.back_by)
       and backup.runs_within(trip.from, trip.back_by).any(other => other.reaches(path))
@@ -45,23 +52,30 @@ fn was_copied_since(backup: Backup, path: Str, stay: Stay, time: Moment) -> Bool
   backup.copied_between(path, stay.version.modified, max(time, stay.there_by), until)
 }
 
-// Returns the start of the latest run that left out the file at this path, which is `now`, unless a
-// run has copied it since. `stays` are the path's.
-pub fn latest_run(
-  backup: Backup,
-  history: History,
-  path: Str,
-  now: Version,
-  stays: [Stay],
-) -> Moment? {
-  alike =
-    stays.filter(stay => stay.version.size == now.size and stay.version.modified == now.modified)
-  latest = try backup.runs.last_where(run => {
-    alike.any(stay => stay.latest_start() < run.started <= stay.last_seen)
-      and run.leaves_out(path, now.modified)
-      and not may_have_been_away(backup, history, path, run)
-  })
+// Returns the start of the latest run that left out a stay's file.
+fn latest_in_stay(backup: Backup, history: History, path: FilePath, stay: Stay) -> Moment? {
+  claim (result is not none) == is_left_out_in(backup, history, path, stay)
 
-  if alike.any(stay => was_copied_since(backup, path, stay, latest.started)) { return none }
-  latest.started
+  backup.runs_between(stay.latest_start(), stay.last_seen)
+    .last_where(run => {
+      run.started > stay.latest_start()
+        and run.leaves_out(path, stay.version.modified)
+        and not may_have_been_away(backup, history, path, run)
+    })?.started
+}
+
+// Returns the start of the latest run that left out the file at this path, which is `now`. A copy
+// since then clears that run of the blame, unless the blame is all that keeps tonight's run from
+// making the file safe.
+pub fn latest_run(backup: Backup, history: History, path: FilePath, now: Version) -> Moment? {
+  claim if backup.copies_tonight(now.modified) {
+    (result is not none) == was_left_out(backup, history, path, now)
+  }
+
+  alike = history.files[path].filter(
+    stay => stay.version.size == now.size and stay.version.modified == now.modified
+  )
+  latest = try alike.filter_map(stay => latest_in_stay(backup, history, path, stay)).max()
+  if backup.copies_tonight(now.modified) { return latest }
+  if alike.any(stay => was_copied_since(backup, path, stay, latest)) { none } else { latest }
 }

@@ -1,7 +1,9 @@
 // What a restore would hold at one path, once tonight's run is done.
 import ./absences { Absence, settled_by }
 import ./backup { Backup, Run }
-import ./history { Stay }
+import ./history { History, Stay }
+import ./left_out { was_left_out }
+import ./tree_paths { FilePath }
 
 pub type Holding =
   | current  // the file as it is now
@@ -22,19 +24,37 @@ pub spec fn is_copy(run: Run, path: Str, stay: Stay) -> Bool {
   }
 }
 
+// Tonight's run should copy the file, and no run has left it out, as tonight's might then do too.
+pub spec fn is_copied_tonight(backup: Backup, history: History, path: Str, stay: Stay) -> Bool {
+  stay.version.modified > backup.cutoff and not was_left_out(backup, history, path, stay.version)
+}
+
 // Tonight's run will copy the file, or one did while it's known to have been at this path.
-spec fn has_copy(backup: Backup, path: Str, stay: Stay, absences: [Absence]) -> Bool {
-  stay.version.modified > backup.cutoff or any run in backup.runs {
+spec fn has_copy(
+  backup: Backup,
+  history: History,
+  path: Str,
+  stay: Stay,
+  absences: [Absence],
+) -> Bool {
+  is_copied_tonight(backup, history, path, stay) or any run in backup.runs {
     is_copy(run, path, stay) and absences.all(absence => absence.back_by < run.started)
   }
 }
 
 // Only a copy from this stay counts, and from after any absence. While the file was away, another
 // that no survey saw may have been copied over it.
-fn is_protected(backup: Backup, path: Str, stay: Stay, absences: [Absence]) -> Bool {
+fn is_protected(
+  backup: Backup,
+  history: History,
+  path: FilePath,
+  stay: Stay,
+  absences: [Absence],
+) -> Bool {
   modified = stay.version.modified
-  backup.copies_tonight(modified)
-    or backup.copied_between(path, modified, settled_by(stay.there_by, absences), stay.last_seen)
+  backup.copied_between(path, modified, settled_by(stay.there_by, absences), stay.last_seen)
+    or (backup.copies_tonight(modified)
+      and left_out.latest_run(backup, history, path, stay.version) is none)
 }
 
 // Gives a stay the benefit of the doubt, as if it had lasted until it was found to be over.
@@ -43,18 +63,19 @@ fn was_probably_copied(backup: Backup, path: Str, stay: Stay) -> Bool {
   backup.copied_between(path, stay.version.modified, stay.latest_start(), until)
 }
 
-// `stays` are the path's, oldest first, and the last is the file that's there now.
-pub fn holding(backup: Backup, path: Str, stays: [Stay], absences: [Absence]) -> Holding {
-  require stays.size > 0
-  claim (result is :current) == has_copy(backup, path, stays[stays.size - 1], absences)
+// The path's last stay is the file that's there now.
+pub fn holding(backup: Backup, history: History, path: FilePath, absences: [Absence]) -> Holding {
+  claim history.last_stay(path) is some(stay)
+    and (result is :current) == has_copy(backup, history, path, stay, absences)
 
   // A path that's on a list is never missing.
   claim if result is :nothing {
     every run in backup.runs { run.list is not some(listed) or not listed.has(path) }
   }
 
+  stays = history.files[path]
   now = stays[stays.size - 1]
-  if is_protected(backup, path, now, absences) { return :current }
+  if is_protected(backup, history, path, now, absences) { return :current }
   copied = stays.last_where(stay => was_probably_copied(backup, path, stay)) else {
     return if backup.is_listed(path) { :unknown } else { :nothing }
   }

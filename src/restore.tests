@@ -4,8 +4,7 @@ import ./site { Site }
 // Takes a fresh survey first.
 fn held(edit site: Site, path: Str) -> Holding {
   _ = site.survey()
-  stays = site.history.files.get(path) else panic("no such file")
-  holding(site.backup(), path, stays, Absences(site.backup(), site.history).above(path))
+  holding(site.backup(), site.history, path, Absences(site.backup(), site.history).above(path))
 }
 
 test "ordinary work is safe, before tonight's run and after it" {
@@ -140,4 +139,25 @@ test "a trip during a run with a list puts just the listed files in doubt" {
 
   site.run_listed(:extra, ["./a/x"])
   expect held(edit site, "./a/x") == :current
+}
+
+test "a file that a run left out needs a logged copy, from before or since, whatever its date" {
+  var site = Site([])
+  site.tree.write("./x", age: each(-1h, -900h))
+  (is_before, is_since) = (each(false, true), each(false, true))
+  if is_before { site.recopy("./") }
+  site.run_listed(:incremental, [])
+  if is_since { site.run_listed(:extra, ["./x"]) }
+  site.tree.now += 2h  // So the nearer date has passed.
+  expect held(edit site, "./x") == if is_before or is_since { :current } else { :nothing }
+}
+
+test "tonight's run doesn't make up for a copy of it that's in doubt" {
+  var site = Site([])
+  site.tree.write("./a/x", age: -900h)
+  site.run_listed(:full, [])
+  _ = site.survey()
+  site.run_incremental()
+  for path in each(["./a/x", "./a/x"], ["./a/", "./"]) { site.tree.chmod(path) }
+  expect held(edit site, "./a/x") == :lookalike
 }

@@ -113,7 +113,9 @@ test "with a survey before each run, what's called missing or outdated really is
     for path in missed { expect risks.any(risk => risk.file.path == path) }
     for risk in risks {
       expect (risk.holding is :nothing) == not site.copies.has(risk.file.path)
-      expect risk.holding is :lookalike or missed.has(risk.file.path)
+      expect risk.holding is :lookalike
+        or missed.has(risk.file.path)
+        or site.is_failing(risk.file.path)
     }
   })
 }
@@ -147,7 +149,9 @@ test "with a survey after each run, a file is called left out just if it was" (s
     act(edit site, edit rng, is_watched: true)
     if site.log.size > runs { _ = site.survey() }
     for risk in risks_of(site) {
-      expect risk.left_out_at == site.left_out.get((risk.file.path, risk.file.version.modified))
+      modified = risk.file.version.modified
+      runs_to_blame = if modified > site.previous_run { site.failures } else { site.left_out }
+      expect risk.left_out_at == runs_to_blame.get((risk.file.path, modified))
     }
   }
 }
