@@ -135,14 +135,18 @@ fn arrival_of(history: History, file: File) -> clocks.Arrival {
   clocks.Arrival { path: file.path, at, lag: at - file.version.modified }
 }
 
-// Tonight's run will copy the file, or one did after it arrived and after every trip that matters.
+// A logged run copied the file after it arrived, and after every trip that matters.
+spec fn has_good_copy(backup: Backup, history: History, path: Str, stay: Stay) -> Bool {
+  any run in backup.runs {
+    restore.is_copy(run, path, stay) and not is_doubted(backup, history, path, run.started)
+  }
+}
+
 pub spec fn is_safe(backup: Backup, history: History, file: File) -> Bool {
   history.files.get(file.path) is some(stays)
     and stays.last() is some(stay)
-    and (restore.is_copied_tonight(backup, history, file.path, stay) or any run in backup.runs {
-      restore.is_copy(run, file.path, stay)
-        and not is_doubted(backup, history, file.path, run.started)
-    })
+    and (restore.is_copied_tonight(backup, history, file.path, stay)
+      or has_good_copy(backup, history, file.path, stay))
 }
 
 // A file under a renamed folder is only safe if tonight's run will copy it, or a run did so at its
@@ -197,8 +201,45 @@ pub proof fn a_trip_during_a_run_needs_a_later_run(
   }
 }
 
+// Whether a run since the file was last seen should have copied it, but has a list that lacks it.
+spec fn is_off_a_later_list(backup: Backup, path: Str, stay: Stay) -> Bool {
+  any run in backup.runs {
+    run.started > stay.last_seen and run.leaves_out(path, stay.version.modified)
+  }
+}
+
+// Only such a run can make a survey find that an untouched file was left out.
+proof fn only_a_later_run_leaves_it_out(
+  backup: Backup,
+  earlier: History,
+  history: History,
+  survey: Survey,
+  file: File,
+  stay: Stay,
+) {
+  require survey.is_tree() and history.has_survey(survey, earlier)
+  require survey.files.has(file) and earlier.untouched_stay(file) == stay
+  require earlier.had_folders_by(survey, file.path, stay.there_by)
+  claim if was_left_out(backup, history, file.path, stay.version) {
+    was_left_out(backup, earlier, file.path, stay.version)
+      or is_off_a_later_list(backup, file.path, stay)
+  }
+
+  file_stays(history, survey, earlier, file, stay)
+  tree_paths.parent_skips_no_folder(file.path)
+  if survey.folders.find_where(own => own.path == tree_paths.parent(file.path)) is some(at) {
+    lists_all_above(survey, at)
+  }
+
+  prove every run in backup.runs {
+    if left_out.was_in_place(backup, history, file.path, run) {
+      left_out.was_in_place(backup, earlier, file.path, run)
+    }
+  }
+}
+
 // A safe file that's untouched stays safe, however its folders have been stamped, unless a run that
-// can reach it started within one of the new spans.
+// can reach it started within one of the new spans, or it had no copy and a run has left it out.
 pub proof fn stamps_alone_raise_no_alarm(
   backup: Backup,
   earlier: History,
@@ -221,12 +262,25 @@ pub proof fn stamps_alone_raise_no_alarm(
   }
 
   require is_safe(backup, earlier, file)
+  require has_good_copy(backup, earlier, file.path, stay)
+    or not is_off_a_later_list(backup, file.path, stay)
   claim is_safe(backup, history, file)
 
   file_stays(history, survey, earlier, file, stay)
+  if not has_good_copy(backup, earlier, file.path, stay) {
+    only_a_later_run_leaves_it_out(backup, earlier, history, survey, file, stay)
+    return
+  }
+
   tree_paths.parent_skips_no_folder(file.path)
   if survey.folders.find_where(own => own.path == tree_paths.parent(file.path)) is some(at) {
     lists_all_above(survey, at)
+  }
+
+  prove every copied: Moment {
+    if is_doubted(backup, history, file.path, copied) {
+      is_doubted(backup, earlier, file.path, copied)
+    }
   }
 }
 
@@ -249,7 +303,8 @@ pub proof fn a_list_protects_only_what_was_there(
 }
 
 // An extra run of the files at risk leaves every file safe at the next survey, if nothing else has
-// changed, and it started after all that the `earlier` history knows of.
+// changed, no other run has left the file out meanwhile, and it started after all that the
+// `earlier` history knows of.
 pub proof fn an_extra_run_of_the_risks_clears_them(
   backup: Backup,
   mended: Backup,
@@ -261,6 +316,7 @@ pub proof fn an_extra_run_of_the_risks_clears_them(
   stay: Stay,
 ) {
   require identical(mended.runs, backup.runs + [extra]) and mended.cutoff == backup.cutoff
+  require extra.scope is :nothing and not is_off_a_later_list(backup, file.path, stay)
   require extra.list is some(listed) and (listed.has(file.path) or is_safe(backup, earlier, file))
   require stay.there_by < extra.started <= survey.started and stay.last_seen <= survey.started
   require every _, was in earlier.folders {
@@ -297,8 +353,8 @@ pub proof fn an_extra_run_of_the_risks_clears_them(
   prove not is_doubted(mended, history, file.path, extra.started)
 }
 
-// A file that's dated in the future is never listed as at risk too, unless the clock went back
-// between reading the log and the survey's end.
+// A file that's dated in the future is never listed as at risk too, unless a run left it out, or
+// the clock went back between reading the log and the survey's end.
 pub proof fn a_future_file_is_listed_apart(
   backup: Backup,
   earlier: History,
@@ -308,7 +364,7 @@ pub proof fn a_future_file_is_listed_apart(
 ) {
   require history.has_survey(survey, earlier) and backup.cutoff <= survey.finished
   require survey.files.has(file) and file.version.modified > survey.finished
-  claim is_safe(backup, history, file)
+  claim is_safe(backup, history, file) or was_left_out(backup, history, file.path, file.version)
 }
 
 // Whether these are just the files that aren't safe, and just those that are dated after `now`.

@@ -209,10 +209,10 @@ fn History.end_folder_stays(edit self, survey: Survey, unread: Set<Text>) {
 
 // Ends the stays of the files that are no longer at their paths.
 fn History.end_stays(edit self, survey: Survey, unread: Set<Text>) {
-  // A stay that hasn't ended is as it was.
+  // A stay that hasn't ended is as it was, and so are those before it.
   claim every path: Text {
     if @last_stay(path) is some(stay) and stay.gone_by is none {
-      (old self).last_stay(path) == stay
+      (old @files).get(path) == @files.get(path)
     }
   }
 
@@ -362,6 +362,10 @@ pub fn History.forget_before(edit self, full_run: Moment) {
     if (old self).last_stay(path) is some(stay) and stay.gone_by is none {
       @last_stay(path) == stay
     }
+  }
+
+  claim every path: Text, stay: Stay {
+    if @has_stay(path, stay) { (old self).has_stay(path, stay) }
   }
 
   claim every path, stay in old @folders {

@@ -18,6 +18,20 @@ pub spec fn History.last_stay(self, path: Str) -> Stay? {
   try stays.last()
 }
 
+pub spec fn History.has_stay(self, path: Str, stay: Stay) -> Bool {
+  @files.get(path) is some(stays) and stays.has(stay)
+}
+
+// Whether the path's last stay is the `earlier` history's, as seen by this survey, and it has no
+// other stay that's new.
+pub spec fn History.extends(self, path: Str, was: Stay, survey: Survey, earlier: History) -> Bool {
+  @last_stay(path) is some(last)
+    and last == Stay { ..was, last_seen: survey.started }
+    and every stay: Stay {
+      if @has_stay(path, stay) { stay == last or earlier.has_stay(path, stay) }
+    }
+}
+
 // When the folder at this path is taken to have arrived.
 spec fn History.arrival(self, folder: Str, found_by: Moment) -> Moment {
   min(@folders.get(folder)?.there_by else found_by, found_by)
@@ -131,7 +145,7 @@ spec fn History.has_file(self, file: File, survey: Survey, earlier: History) -> 
     and stay.there_by >= earlier.safe_file_arrival(file, survey.finished)
     and (earlier.untouched_stay(file) is not some(was)
       or @parent_arrival(file.path) > was.there_by
-      or stay == Stay { ..was, last_seen: survey.started })
+      or @extends(file.path, was, survey, earlier))
 }
 
 // Whether every other folder is marked as gone, unless the survey couldn't look there.
@@ -227,7 +241,7 @@ pub proof fn file_stays(history: History, survey: Survey, earlier: History, file
   require survey.is_tree() and history.has_survey(survey, earlier)
   require survey.files.has(file) and earlier.untouched_stay(file) == was
   require earlier.had_folders_by(survey, file.path, was.there_by)
-  claim history.last_stay(file.path) == Stay { ..was, last_seen: survey.started }
+  claim history.extends(file.path, was, survey, earlier)
 
   if survey.folders.find_where(own => own.path == parent(file.path)) is some(at) {
     folder_stays(history, survey, earlier, file.path, was.there_by, at)

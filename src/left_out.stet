@@ -6,7 +6,7 @@ import ./survey { Version }
 import ./tree_paths { FilePath, covers }
 
 // Whether no trip that matters to the path has the run's start in its span.
-spec fn was_in_place(backup: Backup, history: History, path: Str, run: Run) -> Bool {
+pub spec fn was_in_place(backup: Backup, history: History, path: Str, run: Run) -> Bool {
   every folder, stay in history.folders {
     every trip in stay.trips {
       not (covers(folder, path)
