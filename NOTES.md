@@ -31,8 +31,13 @@
 16. Saving a report never changes the run log, or a list that the survey reads.
 17. A file that a run left out is never passed as safe on the strength of tonight's run.
 
-Rules 1, 2 and 9 have two limits, which the owner has accepted. The top of the tree isn't suspected,
-and nor is a folder that leaves, returns and then gains or loses an entry, all between two surveys.
+The owner has accepted these limits to rules 1, 2 and 9:
+- The top of the tree isn't suspected of a trip. Nor is a folder that leaves, returns and then is
+  `touch`ed or gains or loses an entry, all between two surveys. The same goes if it gains or loses
+  one within a tick before it returns.
+- A survey that overlaps a run can hide that a folder was away for the rest of that run.
+- A full run that's logged twice, once with no list, is taken to have copied everything.
+- A write through `mmap` that leaves no stamp isn't noticed.
 
 ## Other rules
 - A file is at risk when the evidence can't settle it, as after a `chmod`, or when a busy folder may
@@ -43,7 +48,8 @@ and nor is a folder that leaves, returns and then gains or loses an entry, all b
 - A move is one inside the tree. A file or folder that comes from outside counts as an old date, as
   does a new hard link.
 - A clock is called slow when three or more separate deliveries arrive with the same lag, to within
-  two seconds of the next. Until then its files count as old dates.
+  two seconds of the next. Until then its files count as old dates. They may also do so if the
+  deliveries are seconds apart with rounded dates, or rewrite one file.
 - Files that arrive less than a second apart are an import, and count as old dates, if they have two
   different lags in one folder or five in the tree. Old files that trickle in more slowly may match
   by chance, and be blamed on a clock.
