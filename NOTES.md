@@ -1,43 +1,29 @@
 # Notes
 
-## Open questions
-- **Does a file that a run left out stay so, once a later run has copied it and it's then touched?**
-  README.md's "left out" ends with that copy, but the ticket says that only a good copy makes such a
-  file safe from then on, and after a `chmod` nothing shows that the copy is good. So if it's dated
-  after the last backup, it's in doubt under "Left out by a run" until a logged run copies it again.
-
 ## Rules that must always hold
-1. A file is never passed as safe unless a run copied it, as it is now and where it is now, or
-   tonight's run will.
-2. A file under a renamed folder is unprotected at its new path until a run would have copied it.
-3. The proposed folders cover every file found at risk.
-4. Files dated in the future are listed separately, as being copied over and over.
-5. What couldn't be read is never passed over in silence.
-6. A survey changes nothing in the tree that it looks at.
-7. Earlier surveys aren't lost to a crash, or to another survey at the same time.
-8. A change to a folder's mode or date raises no alarm, unless a run that can reach its files
-   started within the span of the trip that its stamps allow. Here and in rule 9, a logged time with
-   no fraction stands for any moment of its last written unit.
-9. If a folder's stamps allow that it was away when such a run started, none of its files within
-   reach passes as safe until a run after the span, or tonight's, copies it.
-10. A run with a list protects no path that's off the list, and no file that arrived or was touched
-    after the run started.
-11. `--files-only` prints exactly the files at risk.
-12. Once that output is logged as a later extra run, with nothing else changed, no surveyed file is
-    at risk.
-13. The saved report and what's printed come from one and the same survey.
-14. The report's file never holds part of a report. If the survey is refused, it's as it was.
-15. README.md's commands never change the tree, and never log a copy that wasn't made whole.
-16. Saving a report never changes the run log, or a list that the survey reads.
-17. A file that a run left out is never passed as safe on the strength of tonight's run.
+README.md explains the words that these use. Its "Limits" are the exceptions that the owner accepts.
 
-The owner has accepted these limits to rules 1, 2 and 9:
-- The top of the tree isn't suspected of a trip. Nor is a folder that leaves, returns and then is
-  `touch`ed or gains or loses an entry, all between two surveys. The same goes if it gains or loses
-  one within a tick before it returns.
-- A survey that overlaps a run can hide that a folder was away for the rest of that run.
-- A full run that's logged twice, once with no list, is taken to have copied everything.
-- A write through `mmap` that leaves no stamp isn't noticed.
+1. A file is never passed as safe unless a run copied it, as it is now and where it is now, or
+   tonight's run will and no run has left it out. A run doesn't count as having copied it if:
+   - it started before the file, or a folder above it, came to its path, or before the file was
+     last touched;
+   - it has a list that lacks the file's path; or
+   - it didn't start after the span of every trip, by a folder above the file, within which a run
+     started that can reach the file.
+2. A change to a folder's mode or date raises no alarm, unless a run that can reach its files
+   started within the span of the trip that its stamps allow. Here and in rule 1, a run started
+   within a span if any moment that its logged time stands for is in the span.
+3. The proposed folders cover every file found at risk.
+4. `--files-only` prints exactly the files at risk. Once that output is logged as a later extra run,
+   with nothing else changed, no surveyed file is at risk.
+5. Files dated in the future are listed separately, as being copied over and over.
+6. What couldn't be read is never passed over in silence.
+7. Surveying and copying do no harm to the tree or to the record of the runs. Neither a survey nor
+   README.md's copying commands change the tree. Saving a report never changes the run log, or a
+   list that the survey reads. Those commands never log a copy that wasn't made whole.
+8. Earlier surveys aren't lost to a crash, or to another survey at the same time.
+9. The saved report and what's printed come from one and the same survey. The report's file never
+   holds part of a report, and if the survey is refused, it's as it was.
 
 ## Other rules
 - A file is at risk when the evidence can't settle it, as after a `chmod`, or when a busy folder may
@@ -82,7 +68,8 @@ The owner has accepted these limits to rules 1, 2 and 9:
   surveys found untouched. It didn't if another run in that span can reach the file, or if the file
   is new or touched since the earlier survey.
 - A file stops counting as left out once a later run has probably copied it, even if it's in doubt,
-  unless it's dated after the last backup.
+  unless it's dated after the last backup. If such a file is copied and then touched, it's in doubt
+  under "Left out by a run" until a logged run copies it again.
 - Of two incremental runs that are logged at the same time, one with a list counts as the earlier.
 - A saved report keeps the mode of the file that it replaces, and a new one goes by the umask. If
   FILE is a symbolic link, what it leads to is replaced, and the link stays. A link that's in
