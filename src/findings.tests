@@ -1,12 +1,8 @@
 import ./site { Site }
 
-fn survey_and_assess(edit site: Site) -> Findings {
-  found = site.survey()
-  assess(site.backup(), site.history, found.files, found.finished)
-}
-
 fn traced(edit site: Site) -> List<(Text, Evidence)> {
-  survey_and_assess(edit site).at_risk.map(risk => (risk.file.path, risk.evidence))
+  (_, found) = site.survey_and_assess()
+  found.at_risk.map(risk => (risk.file.path, risk.evidence))
 }
 
 test "a move is traced to the outermost folder that explains it, or else to the file" {
@@ -104,12 +100,13 @@ test "a file that's dated in the future is listed apart until its date has passe
   var site = Site([])
   site.tree.write("./x", age: -48h)
   site.run_incremental()
-  found = survey_and_assess(edit site)
+  (_, found) = site.survey_and_assess()
   expect found.future.map(file => file.path) == ["./x"] and found.at_risk.is_empty()
 
   site.tree.now += 48h
   site.run_incremental()
-  expect survey_and_assess(edit site) == Findings { at_risk: [], future: [] }
+  (_, later) = site.survey_and_assess()
+  expect later == Findings { at_risk: [], future: [] }
 }
 
 test "a file that came to a listed path after the run is in doubt, with its usual cause" {
@@ -118,7 +115,8 @@ test "a file that came to a listed path after the run is in doubt, with its usua
   site.tree.move("./a/", "./b/")
   site.tree.write("./y", age: 900h)
   copied_in = site.tree.now
-  expect survey_and_assess(edit site).at_risk.map(risk => (risk.holding, risk.evidence))
+  (_, found) = site.survey_and_assess()
+  expect found.at_risk.map(risk => (risk.holding, risk.evidence))
     == [(:unknown, :folder_moved("./a/", "./b/")), (:unknown, :arrived_old(copied_in))]
 }
 

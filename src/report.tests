@@ -9,8 +9,7 @@ test "a report with every section" {
   for n in 1..=3 { site.tree.write("./bench-2/{n}", age: 26h) }
   site.tree.write("./bench-3/d", age: -48h)
 
-  survey = site.survey(locked: "./private/")
-  found = findings.assess(site.backup(), site.history, survey.files, survey.finished)
+  (survey, found) = site.survey_and_assess(locked: "./private/")
   folders = proposal.propose(survey.files, found.at_risk.map(risk => risk.file.path), 10)
   expect write("/tree", survey, site.backup(), found, folders) == """
     Survey of /tree at 2027-01-15 08:15:00 (all times are UTC)
@@ -53,8 +52,7 @@ test "files that were left out come first, each with its usual word" {
   site.tree.move("./a/", "./c/")
   site.run_listed(:incremental, [])
 
-  survey = site.survey()
-  found = findings.assess(site.backup(), site.history, survey.files, survey.finished)
+  (survey, found) = site.survey_and_assess()
   expect write("/tree", survey, site.backup(), found, []).lines()[2..].join("\n") == """
     After tonight's run, 4 of 5 files will be at risk: 2 missing, 1 in doubt, 1 outdated.
 

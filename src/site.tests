@@ -1,5 +1,6 @@
 // A tree with a backup that really copies, so that tests can compare the model with the truth.
 import ./backup { Backup }
+import ./findings { Findings }
 import ./history { History }
 import ./run_lists { Listed }
 import ./run_log { Entry, Kind }
@@ -13,8 +14,9 @@ pub data Site {
   lists: Map<Text, Listed> = Map(),
   copies: Map<Text, Moment> = Map(),  // the contents that a restore would put at each path
   previous_run: Moment = Moment.epoch(),
-  left_out: Map<(Text, Moment), Moment> = Map(),  // by path and date, the run that failed on it
-  failures: Map<(Text, Moment), Moment> = Map(),  // the same, though a run may since have copied it
+  // By a file's path and date, the latest run that failed on it, from the last full run on.
+  all_failures: Map<(Text, Moment), Moment> = Map(),
+  unmended_failures: Map<(Text, Moment), Moment> = Map(),  // those that no run has copied since
   keeps_lists: Bool = false,  // whether generated histories have runs with lists
 }
 
@@ -37,15 +39,18 @@ pub fn Site.is_due(self, kind: Kind, path: Str) -> Bool {
 }
 
 fn Site.run(edit self, kind: Kind, selects: fn(Str, Node) -> Bool) {
-  if kind is :full { (@copies, @left_out, @failures) = (Map(), Map(), Map()) }
+  if kind is :full {
+    (@copies, @unmended_failures, @all_failures) = (Map(), Map(), Map())
+  }
+
   @log.push(Entry { started: @tree.tick(), kind })
   for path, node in @tree.nodes {
     if selects(path, node) {
       @copies[path] = node.written
-      _ = @left_out.swap_remove((path, node.modified))
+      _ = @unmended_failures.swap_remove((path, node.modified))
     } else if @is_due(kind, path) {
-      @left_out[(path, node.modified)] = @tree.now
-      @failures[(path, node.modified)] = @tree.now
+      @unmended_failures[(path, node.modified)] = @tree.now
+      @all_failures[(path, node.modified)] = @tree.now
     }
   }
 }
@@ -84,10 +89,16 @@ pub fn Site.survey(edit self, locked: Str? = none) -> Survey {
 
 pub fn Site.backup(self) -> Backup { Backup(@log, @lists) }
 
+pub fn Site.survey_and_assess(edit self, locked: Str? = none) -> (Survey, Findings) {
+  fresh = @survey(locked)
+  found = findings.assess(@backup(), @history, fresh.files, fresh.finished)
+  (fresh, found)
+}
+
 // Whether a run has failed on the file, so that tonight's may too, and it has no true copy.
 pub fn Site.is_failing(self, path: Str) -> Bool {
   node = @tree.nodes[path]
-  @failures.has((path, node.modified)) and @copies.get(path) != node.written
+  @all_failures.has((path, node.modified)) and @copies.get(path) != node.written
 }
 
 // Returns the files that a restore would get wrong after one more incremental run, in order.

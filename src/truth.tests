@@ -73,8 +73,8 @@ fn act_in_sight(edit site: Site, edit rng: random.Rng, is_watched: Bool) {
 
 // Surveys a copy of the site, so that checking adds nothing to what the program knows.
 fn risks_of(take site: Site) -> List<Risk> {
-  found = site.survey()
-  findings.assess(site.backup(), site.history, found.files, found.finished).at_risk
+  (_, found) = site.survey_and_assess()
+  found.at_risk
 }
 
 // Calls `check` after each step. The tree has a past from before the first survey.
@@ -150,7 +150,12 @@ test "with a survey after each run, a file is called left out just if it was" (s
     if site.log.size > runs { _ = site.survey() }
     for risk in risks_of(site) {
       modified = risk.file.version.modified
-      runs_to_blame = if modified > site.previous_run { site.failures } else { site.left_out }
+      runs_to_blame = if modified > site.previous_run {
+        site.all_failures
+      } else {
+        site.unmended_failures
+      }
+
       expect risk.left_out_at == runs_to_blame.get((risk.file.path, modified))
     }
   }
