@@ -5,7 +5,8 @@ import server/scenarios {
   CommandResult, main_host, read_file, read_file_bytes, run_command, write_file,
 }
 import ./machine {
-  command, files_command, folders_command, log_run, refusal, rename_lot, set_date, with_tree,
+  command, files_command, folders_command, in_january_2027, log_run, refusal, rename_lot, set_date,
+  with_tree,
 }
 
 test "a renamed folder is reported night after night, until it's copied again" with scenarios {
@@ -106,5 +107,22 @@ test "a history file that's a link into the tree is refused" with scenarios {
     expect run_command("tree --runs runs --history .")
       == refusal("\"surveys\": it's a symbolic link, which isn't followed")
     expect read_file_bytes("tree/planted") is none
+  })
+}
+
+test "a survey that's refused adds nothing to the tree, and prints nothing" with scenarios {
+  in_january_2027(["tree/bench-1/a.sor", "other/b.sor"], () => {
+    write_file("runs", "2026-01-04T22:00:00+01:00 full\n")
+    expect run_command(folders_command) == CommandResult {}
+    expect run_command("other --runs runs --history history")
+      == refusal("the history in history is of another tree, /here/tree")
+    expect run_command("tree --runs runs --history tree/bench-1/history")
+      == refusal("the history has to be kept outside the tree")
+    expect main_host().run_function(() => io.list_names("tree/bench-1")) == ["a.sor"]
+
+    write_file("history/surveys", "not a history\n")
+    expect run_command(folders_command)
+      == refusal("the history in history is damaged. Move it away to start afresh")
+    expect read_file("history/surveys") == "not a history\n"
   })
 }

@@ -2,7 +2,7 @@
 import io
 import server/scenarios { CommandResult, main_host, read_file, run_command, wait, write_file }
 import ./machine {
-  command, folders_command, in_january_2027, refusal, rename_lot, wait_until, with_tree,
+  command, folders_command, in_january_2027, refusal, rename_lot, undated, wait_until, with_tree,
 }
 
 test "a log that a full disk cut short doesn't pass the whole tree as copied" with scenarios {
@@ -60,5 +60,47 @@ test "a folder that's away for a run is in doubt, if the logged time may be just
     report = run_command(command)
     expect report.exit_code == if is_safe { 0 } else { 1 }
     expect report.stdout.contains("in doubt  ./lot/x") == not is_safe
+  })
+}
+
+test "the report gives the latest runs, however the log orders and spells them" with scenarios {
+  in_january_2027(["tree/bench-1/a.sor"], () => {
+    log = """
+      # the nightly job
+      2026-01-06T22+01:00 incremental
+
+      2026-01-04T21:00:00,250000000Z full\r
+      2026-01-05T22:00+01:00
+      2026-01-07T09:30:00+01:00 copied bench-1\n
+      """
+    write_file("runs", log)
+    verdict = "After tonight's run, 0 of 1 file will be at risk.\n"
+    runs =
+      "The last backup ran at 2026-01-06 21:00:00, and the last full one at 2026-01-04 21:00:00.\n"
+    expect run_command("{command} --report tonight.txt") == CommandResult { stdout: verdict }
+    expect undated(read_file("tonight.txt")) == "{runs}{verdict}"
+  })
+}
+
+test "a log is refused if it has no full run, a time with no offset or a future run"
+    with scenarios {
+  in_january_2027(["tree/bench-1/a.sor"], () => {
+    for (log, message) in [
+      (
+        "2026-01-05T22:00:00+01:00\n2026-01-06T09:30:00+01:00 copied ./\n",
+        "runs has no full run for a restore to start from. Add a line `TIME full`",
+      ),
+      (
+        "# the nightly job\n2026-01-04T22:00:00+01:00 full\n2026-01-05T22:00:00\n",
+        "runs, line 3: expected a time with its offset, such as 2027-01-04T22:00:00+01:00",
+      ),
+      (
+        "2026-01-04T22:00:00+01:00 full\n2099-01-05T22:00:00+01:00\n",
+        "runs, line 2: this run starts in the future, so its time or this machine's clock is wrong",
+      ),
+    ] {
+      write_file("runs", log)
+      expect run_command(command) == refusal(message)
+    }
   })
 }
