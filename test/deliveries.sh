@@ -3,7 +3,6 @@
 # dates of folders that are already there, which stamps them as a trip away and back would.
 set -eu
 . "$(dirname "$0")/helpers.sh"
-top=$PWD
 
 by_cp() { cp -a staging/. tree/; }
 by_tar() { tar -cf - -C staging . | tar -xf - -C tree; }
@@ -19,12 +18,9 @@ deliver() {
   $way
 }
 
-start() {
-  cd "$(mktemp -d "$top/case.XXXXXX")"
+new_backed_up_benches() {
+  new_case bench-1/lot-1/a.sor bench-2/b.sor
   lot=1
-  mkdir -p tree/bench-1/lot-1 tree/bench-2
-  echo 0.31 > tree/bench-1/lot-1/a.sor
-  echo 0.29 > tree/bench-2/b.sor
   full
   survey 0
 }
@@ -40,7 +36,7 @@ expect_one_doubt() {
 
 # Deliveries between runs raise no alarm.
 for way in by_tar by_cp; do
-  start
+  new_backed_up_benches
   for day in 1 2 3; do
     deliver
     survey 0
@@ -52,13 +48,13 @@ done
 
 # Nor does one beside a run that can't reach the bench.
 way=by_cp
-start
+new_backed_up_benches
 back_up 'copied ./bench-2/' ./bench-2/
 deliver
 survey 0
 
 # A run that can reach it does, and a later delivery changes nothing.
-start
+new_backed_up_benches
 incremental
 deliver
 expect_one_doubt
@@ -69,7 +65,7 @@ expect_one_doubt
 diff first_doubt doubt
 
 # So does a run that's logged late.
-start
+new_backed_up_benches
 noted=$(date -Ins)
 pause
 deliver
@@ -80,7 +76,7 @@ echo "$noted" >> runs
 expect_one_doubt
 
 # A file at risk keeps its word and its cause.
-start
+new_backed_up_benches
 mv tree/bench-1/lot-1 tree/bench-1/shipped-1
 for step in pause deliver; do
   $step

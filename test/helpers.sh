@@ -1,4 +1,15 @@
-# What the scripts share: a real backup of ./tree, made with find and tar, and a way to survey it.
+# What the scripts share: a real backup of ./tree, made with find and tar, a way to survey it, and
+# README.md's commands.
+
+# Usage: new_case [FILES]. Moves to a new folder, whose tree holds just these files.
+top=$PWD
+new_case() {
+  cd "$(mktemp -d "$top/case.XXXXXX")"
+  for file; do
+    mkdir -p "$(dirname "tree/$file")"
+    echo 0.31 > "tree/$file"
+  done
+}
 
 # The kernel's stamps are only good to a few milliseconds, so keep events apart.
 pause() { sleep 0.05; }
@@ -55,12 +66,27 @@ readme_commands() {
   awk -v RS= -v text="$1" '/^    / && index($0, text) { print; n++ } END { exit n != 1 }' "$readme"
 }
 
-# Lets README.md's commands run in this folder. They have other names for the tree and the log.
-use_readme_names() {
-  mkdir bin results
-  printf '#!/bin/sh\nexec "$PROGRAM" "$@"\n' > bin/backup-misses
-  chmod +x bin/backup-misses
-  PATH=$PWD/bin:$PATH
+# Saves README.md's copying commands in $top, as full.sh, incremental.sh, extra.sh and loop.sh, and
+# puts the program on the path for them.
+use_readme_commands() {
+  readme_commands ' full list ' > "$top/full.sh"
+  readme_commands ' extra list ' > "$top/extra.sh"
+  readme_commands ' --folders-only |' > "$top/loop.sh"
+
+  # README.md gives these two changes in words. The run copies what's dated after $since.
+  sed 's/-C /--newer-mtime="${since?}" -C /; s/ full / incremental /' "$top/full.sh" \
+    > "$top/incremental.sh"
+
+  mkdir "$top/bin"
+  printf '#!/bin/sh\nexec "$PROGRAM" "$@"\n' > "$top/bin/backup-misses"
+  chmod +x "$top/bin/backup-misses"
+  PATH=$top/bin:$PATH
+}
+
+# Moves to a new folder with an empty tree, where the tree and the log have README.md's names too.
+new_readme_case() {
+  new_case
+  mkdir results
   ln -s results tree
   ln -s runs.log runs
 }

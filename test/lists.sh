@@ -2,18 +2,14 @@
 # Runs the built program, $PROGRAM, on logs whose runs have lists of what they copied.
 set -eu
 . "$(dirname "$0")/helpers.sh"
-top=$PWD
 
-start() {
-  cd "$(mktemp -d "$top/case.XXXXXX")"
-  mkdir -p tree/bench-1/lot-1 tree/bench-2 lists
-  for file in bench-1/lot-1/a bench-1/lot-1/b bench-2/c; do echo 0.31 > tree/$file.sor; done
-}
+three_results='bench-1/lot-1/a.sor bench-1/lot-1/b.sor bench-2/c.sor'
 
 # Usage: log_list KIND NAME [ENTRIES]
 log_list() {
   kind=$1 name=$2
   shift 2
+  mkdir -p lists
   for entry; do echo "$entry"; done >> "lists/$name"
   pause
   started=$(date -Ins)
@@ -29,7 +25,7 @@ expect_under() {
 }
 
 # A file that the full run left out stays so, even if its mode changes.
-start
+new_case $three_results
 log_list full sunday ./bench-1/lot-1/ ./bench-1/lot-1/a.sor bench-2/c.sor
 for step in pause 'chmod 600 tree/bench-1/lot-1/b.sor'; do
   $step
@@ -42,7 +38,7 @@ for step in pause 'chmod 600 tree/bench-1/lot-1/b.sor'; do
 done
 
 # A rewrite that an incremental run left out is outdated. The report's times are in seconds.
-start
+new_case $three_results
 first_date=$(as_reported -r tree/bench-2/c.sor)
 log_list full sunday ./bench-1/lot-1/a.sor ./bench-1/lot-1/b.sor ./bench-2/c.sor
 survey 0 --lists lists
@@ -56,13 +52,14 @@ reason="not in the list of the run at $(as_reported -d "$started"); the copy is 
 expect_under 'Left out by a run' "outdated  ./bench-2/c.sor  ($reason)"
 
 # An extra run protects just the files on its list, and tonight's run reaches back past it.
-start
+new_case $three_results
 full
 survey 0
 mv tree/bench-1/lot-1 tree/bench-1/shipped-1
 touch -d 2020-03-01 tree/limits.xlsx
 survey 1 --files-only
 printf '%s\0' ./bench-1/shipped-1/a.sor ./bench-1/shipped-1/b.sor ./limits.xlsx | cmp - out
+mkdir lists
 cp out lists/again
 echo 0.30 > tree/bench-2/d.sor
 log_list extra again
@@ -75,7 +72,7 @@ expect 'at risk: 1 outdated\.$'
 expect_under 'Arrived with an old date' 'outdated  ./limits.xlsx'
 
 # A delivery after a run casts doubt on just what's on the run's list, as that now stands.
-start
+new_case $three_results
 full
 survey 0
 log_list incremental monday

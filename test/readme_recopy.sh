@@ -2,12 +2,11 @@
 # Runs README.md's loop that copies folders again, just as it's written, round after round.
 set -eu
 . "$(dirname "$0")/helpers.sh"
-top=$PWD
-readme_commands ' --folders-only |' > loop.sh
+use_readme_commands
 
-start() {
-  cd "$(mktemp -d "$top/case.XXXXXX")"
-  use_readme_names
+# The links that are copied lead to this result, so that writing through one would show.
+new_case_with_link_target() {
+  new_readme_case
   mkdir -p results/bench/lot results/draft
   echo one > results/bench/lot/a
 }
@@ -18,7 +17,7 @@ newest_copy() { find recopied -name shipped | sort | tail -n 1; }
 
 # Usage: replace_link TARGET FILE. A link that has been copied gives way to a file or a folder.
 replace_link() {
-  start
+  new_case_with_link_target
   ln -s "$PWD/results/$1" results/draft/ref
   full
   survey 0
@@ -57,7 +56,7 @@ make_entry() {
 # tree. Each round also has one file that no other round has.
 kinds='file folder hard-link relative-link link-to-file link-to-folder link-to-nothing'
 for proposed in ./shipped/ ./; do
-  start
+  new_case_with_link_target
   full
   for round in 1 2; do
     rm -rf results/shipped

@@ -1,18 +1,14 @@
 #!/bin/sh
-# Runs README.md's commands just as they're written, while strace makes the disk fail them.
+# Runs README.md's copying commands just as they're written, while strace makes the disk fail them.
 set -eu
 . "$(dirname "$0")/helpers.sh"
-top=$PWD
 strace -o /dev/null true 2> /dev/null || skip "strace can't run here"
-readme_commands ' full list ' > full.sh
-readme_commands ' extra list ' > extra.sh
-readme_commands ' --folders-only |' > loop.sh
-sed 's/-C /--newer-mtime=2020-01-01 -C /; s/ full / incremental /' full.sh > incremental.sh
+use_readme_commands
+export since=2020-01-01
 
 # Two files are covered by a full run.
-start() {
-  cd "$(mktemp -d "$top/case.XXXXXX")"
-  use_readme_names
+new_backed_up_lot() {
+  new_readme_case
   mkdir results/lot
   for name in a b; do seq 10000 > results/lot/$name; done
   pause
@@ -26,13 +22,13 @@ run_with() {
   strace -fo trace -P "$PWD/results/lot/a" -P a -P ./lot/a -e "inject=$1" sh "$top/$2" 2> errors
 }
 
-start
+new_backed_up_lot
 if run_with read:error=EIO full.sh; then echo "a file that can't be read was logged"; exit 1; fi
 grep -q 'lot/a: .*Read error' errors
 cmp earlier.log runs.log
 
 for fault in openat:error=EACCES newfstatat:error=EIO; do
-  start
+  new_backed_up_lot
   run_with $fault full.sh
   grep -q 'lot/a: Warning: Cannot' errors
   survey 1 --lists lists
@@ -45,8 +41,7 @@ done
 # Usage: expect_only_true_copies FAULT COMMANDS
 expect_only_true_copies() {
   echo "$2 with $1"
-  cd "$(mktemp -d "$top/case.XXXXXX")"
-  use_readme_names
+  new_readme_case
   mkdir archives lists recopied
   echo "$(date -Ins) full" > runs.log
   pause
