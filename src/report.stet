@@ -3,7 +3,8 @@ import printf
 import system
 import zone
 import ./backup { Backup }
-import ./findings { Cause, Evidence, Findings, Risk }
+import ./causes { Cause }
+import ./findings { Findings, Risk }
 import ./proposal
 import ./survey { File, Survey, Unread }
 import ./tree_paths { FilePath }

@@ -1,0 +1,127 @@
+// Traces a file that's at risk to its cause.
+import ./absences { Absence, settled_by }
+import ./backup { Backup }
+import ./clocks
+import ./history { History, Origin, Stay }
+import ./restore { Holding }
+import ./survey { File }
+import ./tree_paths
+
+pub table Cause | title: Str {
+  left_out      | "Left out by a run"
+  move          | "Moved or renamed"
+  old_date      | "Arrived with an old date"
+  bad_clock     | "Dated by a bad clock"
+  unconfirmed   | "Can't be confirmed"
+}
+
+pub type Evidence =
+  | folder_moved(from: Text, to: Text)
+  | file_moved(from: Text)
+  | folder_brought_in(folder: Text)
+  | arrived_old(at: Moment)
+  | slow_clock(lag: Duration)
+  | unset_clock
+  | slow_disk_clock  // the disk stamped it before a survey that didn't find it
+  | touched(at: Moment)
+  | folder_unseen(folder: Text, there_by: Moment)  // it may have come after the run that mattered
+
+pub table Evidence.cause(self) -> Cause {
+  :folder_moved(..) or :file_moved(..)                => :move
+  :folder_brought_in(..) or :arrived_old(..)          => :old_date
+  :slow_clock(..) or :unset_clock or :slow_disk_clock => :bad_clock
+  :touched(..) or :folder_unseen(..)                  => :unconfirmed
+}
+
+fn latest_stay(history: History, path: Str) -> read Stay {
+  stays = history.files.get(path) else panic("the survey is in the history")
+  stays.last() else panic("a surveyed file has a stay")
+}
+
+// How and when a folder last came to its path, counting the absences that matter to one file.
+data Placement { path: Text, origin: Origin, there_by: Moment }
+
+// Returns the folders above a file that may have come to their paths after it was last touched,
+// outermost first.
+fn later_folders(history: History, file: File, absences: [Absence]) -> List<Placement> {
+  var back_by = Map<Text, Moment>()
+  for absence in absences {
+    edit latest = back_by.get_or_insert(absence.folder, absence.back_by)
+    latest = max(latest, absence.back_by)
+  }
+
+  var folders = List<Placement>(), there_by = file.changed
+  for path in tree_paths.folders_above(file.path) {
+    stay = history.folders[path]
+    there_by = max(max(there_by, stay.there_by), back_by.get(path) else there_by)
+    origin: Origin = if back_by.has(path) { :unknown } else { stay.origin }
+    if there_by > file.changed { folders.push(Placement { path, origin, there_by }) }
+  }
+
+  folders
+}
+
+// Finds the folder whose move brought a file here. Where the file's old path is known, a move only
+// counts if it accounts for that.
+fn moved_folder(folders: [Placement], file: File, old_path: Str?) -> Evidence? {
+  for folder in folders {
+    :moved(from) = folder.origin else continue
+    if old_path is none or old_path == "{from}{file.path[folder.path.size..]}" {
+      return :folder_moved(from, folder.path)
+    }
+  }
+
+  none
+}
+
+// Explains a file that a run would have copied, if only its folder was known to be in place.
+fn trace_folder(history: History, file: File, absences: [Absence], stay: Stay) -> Evidence {
+  folders = later_folders(history, file, absences)
+  if moved_folder(folders, file, none) is some(evidence) { return evidence }
+  there_by = settled_by(stay.there_by, absences)
+  folder =
+    folders.first_where(later => later.there_by >= there_by)?.path else return :slow_disk_clock
+  was_elsewhere = stay.origin is :appeared(after) and file.changed < after
+  if was_elsewhere { :folder_brought_in(folder) } else { :folder_unseen(folder, there_by) }
+}
+
+// `lag` is set if a slow clock seems to have dated the file.
+pub fn explain(
+  backup: Backup,
+  history: History,
+  file: File,
+  absences: [Absence],
+  holding: Holding,
+  lag: Duration?,
+) -> Evidence {
+  stay = latest_stay(history, file.path)
+  if holding is :lookalike { return :touched(settled_by(stay.latest_start(), absences)) }
+  if stay.origin is :moved(from) {
+    return moved_folder(later_folders(history, file, absences), file, from) else :file_moved(from)
+  }
+
+  modified = file.version.modified
+  if backup.copied_between(file.path, modified, file.changed, stay.last_seen) {
+    return trace_folder(history, file, absences, stay)
+  }
+
+  // A list may lack the file because its folder came later. There's then no copy to be unsure of.
+  before_folder = backup.runs_between(file.changed, settled_by(stay.there_by, absences))
+  if before_folder.any(run => run.started > file.changed and run.leaves_out(file.path, modified)) {
+    evidence = trace_folder(history, file, absences, stay)
+    return if evidence is :folder_unseen(_, there_by) { :arrived_old(there_by) } else { evidence }
+  }
+
+  if clocks.was_never_set(modified) { return :unset_clock }
+  if lag is some(behind) { :slow_clock(behind) } else { :arrived_old(stay.first_changed) }
+}
+
+fn arrival_of(history: History, file: File) -> clocks.Arrival {
+  at = latest_stay(history, file.path).first_changed
+  clocks.Arrival { path: file.path, at, lag: at - file.version.modified }
+}
+
+// Returns the lag of each file that a slow clock seems to have dated, by its path.
+pub fn slow_clock_lags(history: History, files: [File]) -> Map<Text, Duration> {
+  clocks.find_slow(files.map(file => arrival_of(history, file)))
+}
