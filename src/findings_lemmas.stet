@@ -6,7 +6,7 @@ part of findings
 import ./absences { may_have_missed }
 import ./backup { Run }
 import ./history { Trip, file_follows, file_stays }
-import ./survey { Folder, Survey, lists_all_above }
+import ./survey { Folder, Survey, lists_all_above_file }
 import ./tree_paths
 
 // A file under a renamed folder is only safe if tonight's run will copy it, or a run did so at its
@@ -61,6 +61,41 @@ pub proof fn a_trip_during_a_run_needs_a_later_run(
   }
 }
 
+// A run with a list protects no path that's off it, and no file that came or was touched after the
+// run started. For a file that came with its folder, see `a_renamed_folder_needs_a_later_run` and
+// `a_trip_during_a_run_needs_a_later_run`.
+pub proof fn a_list_protects_only_what_was_there(
+  backup: Backup,
+  earlier: History,
+  history: History,
+  survey: Survey,
+  file: File,
+) {
+  require history.has_survey(survey, earlier) and survey.files.has(file)
+  require is_safe(backup, history, file)
+  claim backup.copies_tonight(file.version.modified) or any run in backup.runs {
+    (run.list is not some(listed) or listed.has(file.path))
+      and (run.started > file.changed
+        or (earlier.untouched_stay(file) is some(stay) and run.started > stay.there_by))
+  }
+}
+
+// Whether the survey found the file just as it was in `stay`, its last in the `earlier` history,
+// below folders that are still there and arrived no later than it did.
+pub spec fn is_found_untouched(
+  earlier: History,
+  history: History,
+  survey: Survey,
+  file: File,
+  stay: Stay,
+) -> Bool {
+  survey.is_tree()
+    and history.has_survey(survey, earlier)
+    and survey.files.has(file)
+    and earlier.untouched_stay(file) == stay
+    and earlier.had_folders_by(survey, file.path, stay.there_by)
+}
+
 // Whether a run since the file was last seen should have copied it, but has a list that lacks it.
 spec fn is_off_a_later_list(backup: Backup, path: Str, stay: Stay) -> Bool {
   any run in backup.runs {
@@ -77,20 +112,14 @@ proof fn only_a_later_run_leaves_it_out(
   file: File,
   stay: Stay,
 ) {
-  require survey.is_tree() and history.has_survey(survey, earlier)
-  require survey.files.has(file) and earlier.untouched_stay(file) == stay
-  require earlier.had_folders_by(survey, file.path, stay.there_by)
+  require is_found_untouched(earlier, history, survey, file, stay)
   claim if was_left_out(backup, history, file.path, stay.version) {
     was_left_out(backup, earlier, file.path, stay.version)
       or is_off_a_later_list(backup, file.path, stay)
   }
 
   file_stays(history, survey, earlier, file, stay)
-  tree_paths.parent_skips_no_folder(file.path)
-  if survey.folders.find_where(own => own.path == tree_paths.parent(file.path)) is some(at) {
-    lists_all_above(survey, at)
-  }
-
+  lists_all_above_file(survey, file)
   prove every run in backup.runs {
     if left_out.was_in_place(backup, history, file.path, run) {
       left_out.was_in_place(backup, earlier, file.path, run)
@@ -108,10 +137,8 @@ pub proof fn stamps_alone_raise_no_alarm(
   file: File,
   stay: Stay,
 ) {
-  require survey.is_tree() and history.has_survey(survey, earlier)
-  require survey.files.has(file) and earlier.untouched_stay(file) == stay
+  require is_found_untouched(earlier, history, survey, file, stay)
   require stay.last_seen <= survey.started
-  require earlier.had_folders_by(survey, file.path, stay.there_by)
   require every folder in survey.folders {
     if tree_paths.covers(folder.path, file.path) {
       earlier.folders.get(folder.path) is some(was)
@@ -132,33 +159,11 @@ pub proof fn stamps_alone_raise_no_alarm(
     return
   }
 
-  tree_paths.parent_skips_no_folder(file.path)
-  if survey.folders.find_where(own => own.path == tree_paths.parent(file.path)) is some(at) {
-    lists_all_above(survey, at)
-  }
-
+  lists_all_above_file(survey, file)
   prove every copied: Moment {
     if is_doubted(backup, history, file.path, copied) {
       is_doubted(backup, earlier, file.path, copied)
     }
-  }
-}
-
-// A run with a list protects no path that's off it, and no file that came or was touched after the
-// run started. The two rules above cover a file that came with its folder.
-pub proof fn a_list_protects_only_what_was_there(
-  backup: Backup,
-  earlier: History,
-  history: History,
-  survey: Survey,
-  file: File,
-) {
-  require history.has_survey(survey, earlier) and survey.files.has(file)
-  require is_safe(backup, history, file)
-  claim backup.copies_tonight(file.version.modified) or any run in backup.runs {
-    (run.list is not some(listed) or listed.has(file.path))
-      and (run.started > file.changed
-        or (earlier.untouched_stay(file) is some(stay) and run.started > stay.there_by))
   }
 }
 
@@ -183,9 +188,7 @@ pub proof fn an_extra_run_of_the_risks_clears_them(
     every trip in was.trips { trip.back_by < extra.started }
   }
 
-  require survey.is_tree() and history.has_survey(survey, earlier)
-  require survey.files.has(file) and earlier.untouched_stay(file) == stay
-  require earlier.had_folders_by(survey, file.path, stay.there_by)
+  require is_found_untouched(earlier, history, survey, file, stay)
   require every folder in survey.folders {
     earlier.folders.get(folder.path) is some(was)
       and was.last_seen is not none
@@ -204,11 +207,7 @@ pub proof fn an_extra_run_of_the_risks_clears_them(
 
   // Any other keeps its stay, which the extra run falls in, and its folders gain no trips.
   file_stays(history, survey, earlier, file, stay)
-  tree_paths.parent_skips_no_folder(file.path)
-  if survey.folders.find_where(own => own.path == tree_paths.parent(file.path)) is some(at) {
-    lists_all_above(survey, at)
-  }
-
+  lists_all_above_file(survey, file)
   prove identical(mended.runs[backup.runs.size], extra)
   prove not is_doubted(mended, history, file.path, extra.started)
 }

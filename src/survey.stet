@@ -66,7 +66,7 @@ spec fn are_in_folders(files: [File], folders: [Folder]) -> Bool {
 }
 
 // Every folder above a listed one is listed too.
-pub proof fn lists_all_above(survey: Survey, index: Int) {
+proof fn lists_all_above(survey: Survey, index: Int) {
   require survey.is_tree() and 0 <= index < survey.folders.size
   claim every above: Text {
     if tree_paths.covers(above, survey.folders[index].path) {
@@ -80,6 +80,21 @@ pub proof fn lists_all_above(survey: Survey, index: Int) {
   tree_paths.parent_skips_no_folder(path)
   if survey.folders[..index].find_where(folder => folder.path == tree_paths.parent(path))
       is some(at) {
+    lists_all_above(survey, at)
+  }
+}
+
+// So is every folder above a listed file. What's known of the survey's folders therefore covers
+// every trip that could have taken the file away.
+pub proof fn lists_all_above_file(survey: Survey, file: File) {
+  require survey.is_tree() and survey.files.has(file)
+  claim every above: Text {
+    if tree_paths.covers(above, file.path) { survey.folders.any(folder => folder.path == above) }
+  }
+
+  // Each is at or above the file's own folder, which is listed.
+  tree_paths.parent_skips_no_folder(file.path)
+  if survey.folders.find_where(own => own.path == tree_paths.parent(file.path)) is some(at) {
     lists_all_above(survey, at)
   }
 }
