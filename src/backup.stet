@@ -1,4 +1,5 @@
 // The runs that a restore would use, and what each of them copies.
+import ./history { Stay }
 import ./run_log { Entry, Precision }
 import ./run_lists { Listed }
 import ./tree_paths { is_within }
@@ -225,4 +226,10 @@ pub fn Backup.copied_between(
   }
 
   false
+}
+
+// Whether a run copied a stay's file after this time, if the stay lasted until it was found to be
+// over. That gives it the benefit of the doubt, so this mustn't decide that a file is safe.
+pub fn Backup.probably_copied(self, path: Str, stay: Stay, after: Moment) -> Bool {
+  @copied_between(path, stay.version.modified, after, stay.gone_by else stay.last_seen)
 }

@@ -3,6 +3,7 @@ import ./absences { Absence, settled_by }
 import ./backup { Backup }
 import ./clocks
 import ./history { History, Origin, Stay }
+import ./left_out
 import ./restore { Holding }
 import ./survey { File }
 import ./tree_paths
@@ -16,6 +17,7 @@ pub table Cause | title: Str {
 }
 
 pub type Evidence =
+  | left_out(run_started: Moment, may_have_copy: Bool)  // another run may have made a good one
   | folder_moved(from: Text, to: Text)
   | file_moved(from: Text)
   | folder_brought_in(folder: Text)
@@ -27,10 +29,16 @@ pub type Evidence =
   | folder_unseen(folder: Text, there_by: Moment)  // it may have come after the run that mattered
 
 pub table Evidence.cause(self) -> Cause {
+  :left_out(..)                                       => :left_out
   :folder_moved(..) or :file_moved(..)                => :move
   :folder_brought_in(..) or :arrived_old(..)          => :old_date
   :slow_clock(..) or :unset_clock or :slow_disk_clock => :bad_clock
   :touched(..) or :folder_unseen(..)                  => :unconfirmed
+}
+
+// Whether there may well be a good copy of the file, though nothing shows it.
+pub fn Evidence.may_have_copy(self) -> Bool {
+  if self is :left_out(_, may_have_copy) { may_have_copy } else { @cause() is :unconfirmed }
 }
 
 fn latest_stay(history: History, path: Str) -> read Stay {
@@ -74,19 +82,38 @@ fn moved_folder(folders: [Placement], file: File, old_path: Str?) -> Evidence? {
   none
 }
 
-// Explains a file that a run would have copied, if only its folder was known to be in place.
-fn trace_folder(history: History, file: File, absences: [Absence], stay: Stay) -> Evidence {
+// Explains a file that a run should have copied, if only its folder was known to be in place.
+// Unless such a run `may_have_copied` it, there's no copy to be unsure of.
+fn trace_folder(
+  history: History,
+  file: File,
+  absences: [Absence],
+  stay: Stay,
+  may_have_copied: Bool,
+) -> Evidence {
   folders = later_folders(history, file, absences)
   if moved_folder(folders, file, none) is some(evidence) { return evidence }
   there_by = settled_by(stay.there_by, absences)
   folder =
     folders.first_where(later => later.there_by >= there_by)?.path else return :slow_disk_clock
   was_elsewhere = stay.origin is :appeared(after) and file.changed < after
-  if was_elsewhere { :folder_brought_in(folder) } else { :folder_unseen(folder, there_by) }
+  if was_elsewhere { return :folder_brought_in(folder) }
+  if may_have_copied { :folder_unseen(folder, there_by) } else { :arrived_old(there_by) }
 }
 
-// `lag` is set if a slow clock seems to have dated the file.
-pub fn explain(
+// Whether a run's list may lack the file only because its folder came after that run.
+fn is_off_a_list_before_its_folder(
+  backup: Backup,
+  file: File,
+  absences: [Absence],
+  stay: Stay,
+) -> Bool {
+  backup.runs_between(file.changed, settled_by(stay.there_by, absences))
+    .any(run => run.started > file.changed and run.leaves_out(file.path, file.version.modified))
+}
+
+// Explains a file by how it came to its path.
+fn trace_arrival(
   backup: Backup,
   history: History,
   file: File,
@@ -101,19 +128,29 @@ pub fn explain(
   }
 
   modified = file.version.modified
-  if backup.copied_between(file.path, modified, file.changed, stay.last_seen) {
-    return trace_folder(history, file, absences, stay)
-  }
-
-  // A list may lack the file because its folder came later. There's then no copy to be unsure of.
-  before_folder = backup.runs_between(file.changed, settled_by(stay.there_by, absences))
-  if before_folder.any(run => run.started > file.changed and run.leaves_out(file.path, modified)) {
-    evidence = trace_folder(history, file, absences, stay)
-    return if evidence is :folder_unseen(_, there_by) { :arrived_old(there_by) } else { evidence }
+  may_have_copied = backup.copied_between(file.path, modified, file.changed, stay.last_seen)
+  if may_have_copied or is_off_a_list_before_its_folder(backup, file, absences, stay) {
+    return trace_folder(history, file, absences, stay, may_have_copied)
   }
 
   if clocks.was_never_set(modified) { return :unset_clock }
   if lag is some(behind) { :slow_clock(behind) } else { :arrived_old(stay.first_changed) }
+}
+
+// A run that left the file out comes before any other cause. That says nothing of other runs, so
+// it's still the file's arrival that shows whether it may have a copy. `lag` is set if a slow clock
+// seems to have dated the file.
+pub fn explain(
+  backup: Backup,
+  history: History,
+  file: File,
+  absences: [Absence],
+  holding: Holding,
+  lag: Duration?,
+) -> Evidence {
+  by_arrival = trace_arrival(backup, history, file, absences, holding, lag)
+  started = left_out.run_to_blame(backup, history, file.path, file.version) else return by_arrival
+  :left_out(started, by_arrival.may_have_copy())
 }
 
 fn arrival_of(history: History, file: File) -> clocks.Arrival {

@@ -114,3 +114,15 @@ test "a folder that came after a run explains why the run's list lacks its files
     ("./lot/y", :folder_brought_in("./lot/")),
   ]
 }
+
+test "a file that was left out may have a copy, if a later run took it before it was touched" {
+  var site = Site([])
+  site.tree.write("./x", age: -900h)
+  site.run_listed(:incremental, [])
+  failed = site.tree.now
+  is_copied = each(false, true)
+  if is_copied { site.run_incremental() }
+  _ = site.survey()
+  site.tree.chmod("./x")
+  expect traced(edit site) == [("./x", :left_out(failed, is_copied))]
+}

@@ -3,23 +3,13 @@ part findings_lemmas
 
 import ./absences { Absences, is_doubted }
 import ./backup { Backup }
-import ./causes { Cause, Evidence }
+import ./causes { Evidence }
 import ./history { History, Stay }
 import ./left_out { was_left_out }
 import ./restore { Holding }
 import ./survey { File }
 
-pub data Risk {
-  file: File,
-  holding: Holding,
-  evidence: Evidence,
-  left_out_at: Moment?,  // when the run that left it out started
-}
-
-pub fn Risk.cause(self) -> Cause {
-  if @left_out_at is none { @evidence.cause() } else { :left_out }
-}
-
+pub data Risk { file: File, holding: Holding, evidence: Evidence }
 pub data Findings { at_risk: List<Risk>, future: List<File> }
 
 // A logged run copied the file after it arrived, and after every trip that matters.
@@ -75,8 +65,7 @@ pub fn assess(backup: Backup, history: History, files: [File], now: Moment) -> F
     holding = restore.holding(backup, history, file.path, absences)
     if holding is :current { continue }
     evidence = causes.explain(backup, history, file, absences, holding, lags.get(file.path))
-    left_out_at = left_out.latest_run(backup, history, file.path, file.version)
-    at_risk.push(Risk { file, holding, evidence, left_out_at })
+    at_risk.push(Risk { file, holding, evidence })
   }
 
   Findings { at_risk, future: files.filter(file => file.version.modified > now) }

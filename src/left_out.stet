@@ -46,12 +46,6 @@ fn may_have_been_away(backup: Backup, history: History, path: FilePath, run: Run
   }))
 }
 
-// Gives the stay the benefit of the doubt, as if it had lasted until it was found to be over.
-fn was_copied_since(backup: Backup, path: Str, stay: Stay, time: Moment) -> Bool {
-  until = stay.gone_by else stay.last_seen
-  backup.copied_between(path, stay.version.modified, max(time, stay.there_by), until)
-}
-
 // Returns the start of the latest run that left out a stay's file.
 fn latest_in_stay(backup: Backup, history: History, path: FilePath, stay: Stay) -> Moment? {
   claim (result is not none) == is_left_out_in(backup, history, path, stay)
@@ -64,18 +58,32 @@ fn latest_in_stay(backup: Backup, history: History, path: FilePath, stay: Stay) 
     })?.started
 }
 
-// Returns the start of the latest run that left out the file at this path, which is `now`. A copy
-// since then clears that run of the blame, unless the blame is all that keeps tonight's run from
-// making the file safe.
+fn looks_like(stay: Stay, now: Version) -> Bool {
+  stay.version.size == now.size and stay.version.modified == now.modified
+}
+
+// Returns the start of the latest run that left out the file at this path, which is `now`, whether
+// or not it has been copied since.
 pub fn latest_run(backup: Backup, history: History, path: FilePath, now: Version) -> Moment? {
+  claim (result is not none) == was_left_out(backup, history, path, now)
+
+  history.files[path]
+    .filter(stay => looks_like(stay, now))
+    .filter_map(stay => latest_in_stay(backup, history, path, stay))
+    .max()
+}
+
+// Returns the start of that run, if it's why the file is at risk. A copy since then clears it of
+// the blame, unless the blame is all that keeps tonight's run from making the file safe.
+pub fn run_to_blame(backup: Backup, history: History, path: FilePath, now: Version) -> Moment? {
   claim if backup.copies_tonight(now.modified) {
     (result is not none) == was_left_out(backup, history, path, now)
   }
 
-  alike = history.files[path].filter(
-    stay => stay.version.size == now.size and stay.version.modified == now.modified
-  )
-  latest = try alike.filter_map(stay => latest_in_stay(backup, history, path, stay)).max()
-  if backup.copies_tonight(now.modified) { return latest }
-  if alike.any(stay => was_copied_since(backup, path, stay, latest)) { none } else { latest }
+  started = try latest_run(backup, history, path, now)
+  is_copied_since = history.files[path].any(stay => {
+    looks_like(stay, now) and backup.probably_copied(path, stay, after: max(started, stay.there_by))
+  })
+
+  if is_copied_since and not backup.copies_tonight(now.modified) { none } else { started }
 }

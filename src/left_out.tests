@@ -5,7 +5,7 @@ import ./site { Site }
 fn blamed(edit site: Site, path: Str) -> Moment? {
   _ = site.survey()
   stays = site.history.files[path]
-  latest_run(site.backup(), site.history, path, stays[stays.size - 1].version)
+  run_to_blame(site.backup(), site.history, path, stays[stays.size - 1].version)
 }
 
 // Returns when the run started.
@@ -48,7 +48,7 @@ test "a file stays left out for as long as it has the same size and date" {
 
   stays = site.history.files["./x"]
   longer = Version { ..stays[0].version, size: 1001 }
-  expect latest_run(site.backup(), site.history, "./x", longer) is none
+  expect run_to_blame(site.backup(), site.history, "./x", longer) is none
 
   site.tree.set_date("./x", age: 900h)
   expect blamed(edit site, "./x") is none

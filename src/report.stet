@@ -41,14 +41,14 @@ fn size(bytes: i128) -> Text {
 fn files(count: Int) -> Text { count.with_noun("file", "files") }
 
 fn status_of(risk: Risk) -> Str {
-  if risk.evidence.cause() is :unconfirmed or risk.holding is :unknown { return "in doubt" }
+  if risk.evidence.may_have_copy() or risk.holding is :unknown { return "in doubt" }
   if risk.holding is :nothing { "missing" } else { "outdated" }
 }
 
 fn reason(risk: Risk) -> Text {
-  if risk.left_out_at is some(started) { return "not in the list of the run at {date(started)}" }
   dated = "dated {date(risk.file.version.modified)}"
   match risk.evidence {
+    :left_out(started, _) => "not in the list of the run at {date(started)}"
     :folder_moved(from, to) => "folder {printable(from)} became {printable(to)}"
     :file_moved(from) => "was {printable(from)}"
     :folder_brought_in(folder) => "{dated}, came in with {printable(folder)}"
@@ -121,7 +121,7 @@ pub fn write(
     {verdict(survey, found.at_risk)}\n
     """
   for cause in Cause.all {
-    risks = found.at_risk.filter(risk => risk.cause() == cause)
+    risks = found.at_risk.filter(risk => risk.evidence.cause() == cause)
     add_section(edit report, cause.title, risks.map(risk_line))
   }
 

@@ -57,12 +57,6 @@ fn is_protected(
       and left_out.latest_run(backup, history, path, stay.version) is none)
 }
 
-// Gives a stay the benefit of the doubt, as if it had lasted until it was found to be over.
-fn was_probably_copied(backup: Backup, path: Str, stay: Stay) -> Bool {
-  until = stay.gone_by else stay.last_seen
-  backup.copied_between(path, stay.version.modified, stay.latest_start(), until)
-}
-
 // The path's last stay is the file that's there now.
 pub fn holding(backup: Backup, history: History, path: FilePath, absences: [Absence]) -> Holding {
   claim history.last_stay(path) is some(stay)
@@ -76,9 +70,8 @@ pub fn holding(backup: Backup, history: History, path: FilePath, absences: [Abse
   stays = history.files[path]
   now = stays[stays.size - 1]
   if is_protected(backup, history, path, now, absences) { return :current }
-  copied = stays.last_where(stay => was_probably_copied(backup, path, stay)) else {
-    return if backup.is_listed(path) { :unknown } else { :nothing }
-  }
-
+  last_copied =
+    stays.last_where(stay => backup.probably_copied(path, stay, after: stay.latest_start()))
+  copied = last_copied else return if backup.is_listed(path) { :unknown } else { :nothing }
   if copied.version == now.version { :lookalike } else { :earlier(copied.version.modified) }
 }

@@ -156,7 +156,8 @@ test "with a survey after each run, a file is called left out just if it was" (s
         site.unmended_failures
       }
 
-      expect risk.left_out_at == runs_to_blame.get((risk.file.path, modified))
+      blamed = if risk.evidence is :left_out(started, _) { some(started) } else { none }
+      expect blamed == runs_to_blame.get((risk.file.path, modified))
     }
   }
 }
