@@ -206,12 +206,12 @@ pub fn Absences.above(self, path: FilePath) -> List<Absence> {
   @above_by_part(path) + @above_by_list(path)
 }
 
-// Returns the time after which runs surely found something that arrived by `there_by`.
-pub fn settled_by(there_by: Moment, absences: [Absence]) -> Moment {
-  claim result >= there_by and absences.all(absence => result >= absence.back_by)
-  claim result == there_by or absences.any(absence => result == absence.back_by)
+// Returns when something that had arrived by this time was also back from all these absences.
+pub fn arrived_and_back_by(arrived_by: Moment, absences: [Absence]) -> Moment {
+  claim result >= arrived_by and absences.all(absence => result >= absence.back_by)
+  claim result == arrived_by or absences.any(absence => result == absence.back_by)
 
-  var latest = there_by
+  var latest = arrived_by
   for absence in absences { latest = max(latest, absence.back_by) }
   latest
 }

@@ -1,5 +1,5 @@
 // Traces a file that's at risk to its cause.
-import ./absences { Absence, settled_by }
+import ./absences { Absence, arrived_and_back_by }
 import ./backup { Backup }
 import ./clocks
 import ./history { History, Origin, Stay }
@@ -26,7 +26,8 @@ pub type Evidence =
   | unset_clock
   | slow_disk_clock  // the disk stamped it before a survey that didn't find it
   | touched(at: Moment)
-  | folder_unseen(folder: Text, there_by: Moment)  // it may have come after the run that mattered
+  // it may have come after the run that mattered
+  | folder_unseen(folder: Text, in_place_by: Moment)
 
 pub table Evidence.cause(self) -> Cause {
   :left_out(..)                                       => :left_out
@@ -47,7 +48,7 @@ fn latest_stay(history: History, path: Str) -> read Stay {
 }
 
 // How and when a folder last came to its path, counting the absences that matter to one file.
-data Placement { path: Text, origin: Origin, there_by: Moment }
+data Placement { path: Text, origin: Origin, in_place_by: Moment }
 
 // Returns the folders above a file that may have come to their paths after it was last touched,
 // outermost first.
@@ -58,12 +59,12 @@ fn later_folders(history: History, file: File, absences: [Absence]) -> List<Plac
     latest = max(latest, absence.back_by)
   }
 
-  var folders = List<Placement>(), there_by = file.changed
+  var folders = List<Placement>(), in_place_by = file.changed
   for path in tree_paths.folders_above(file.path) {
     stay = history.folders[path]
-    there_by = max(max(there_by, stay.there_by), back_by.get(path) else there_by)
+    in_place_by = max(max(in_place_by, stay.arrived_by), back_by.get(path) else in_place_by)
     origin: Origin = if back_by.has(path) { :unknown } else { stay.origin }
-    if there_by > file.changed { folders.push(Placement { path, origin, there_by }) }
+    if in_place_by > file.changed { folders.push(Placement { path, origin, in_place_by }) }
   }
 
   folders
@@ -93,12 +94,12 @@ fn trace_folder(
 ) -> Evidence {
   folders = later_folders(history, file, absences)
   if moved_folder(folders, file, none) is some(evidence) { return evidence }
-  there_by = settled_by(stay.there_by, absences)
-  folder =
-    folders.first_where(later => later.there_by >= there_by)?.path else return :slow_disk_clock
+  in_place_by = arrived_and_back_by(stay.arrived_by, absences)
+  folder = folders.first_where(later => later.in_place_by >= in_place_by)?.path
+    else return :slow_disk_clock
   was_elsewhere = stay.origin is :appeared(after) and file.changed < after
   if was_elsewhere { return :folder_brought_in(folder) }
-  if may_have_copied { :folder_unseen(folder, there_by) } else { :arrived_old(there_by) }
+  if may_have_copied { :folder_unseen(folder, in_place_by) } else { :arrived_old(in_place_by) }
 }
 
 // Whether a run's list may lack the file only because its folder came after that run.
@@ -108,7 +109,7 @@ fn is_off_a_list_before_its_folder(
   absences: [Absence],
   stay: Stay,
 ) -> Bool {
-  backup.runs_between(file.changed, settled_by(stay.there_by, absences))
+  backup.runs_between(file.changed, arrived_and_back_by(stay.arrived_by, absences))
     .any(run => run.started > file.changed and run.leaves_out(file.path, file.version.modified))
 }
 
@@ -122,7 +123,10 @@ fn trace_arrival(
   lag: Duration?,
 ) -> Evidence {
   stay = latest_stay(history, file.path)
-  if holding is :lookalike { return :touched(settled_by(stay.latest_start(), absences)) }
+  if holding is :lookalike {
+    return :touched(arrived_and_back_by(stay.arrived_or_carried_in_by(), absences))
+  }
+
   if stay.origin is :moved(from) {
     return moved_folder(later_folders(history, file, absences), file, from) else :file_moved(from)
   }

@@ -76,7 +76,7 @@ pub proof fn a_list_protects_only_what_was_there(
   claim backup.copies_tonight(file.version.modified) or any run in backup.runs {
     (run.list is not some(listed) or listed.has(file.path))
       and (run.started > file.changed
-        or (earlier.untouched_stay(file) is some(stay) and run.started > stay.there_by))
+        or (earlier.untouched_stay(file) is some(stay) and run.started > stay.arrived_by))
   }
 }
 
@@ -93,7 +93,7 @@ pub spec fn is_found_untouched(
     and history.has_survey(survey, earlier)
     and survey.files.has(file)
     and earlier.untouched_stay(file) == stay
-    and earlier.had_folders_by(survey, file.path, stay.there_by)
+    and earlier.had_folders_by(survey, file.path, stay.arrived_by)
 }
 
 // Whether a run since the file was last seen should have copied it, but has a list that lacks it.
@@ -183,7 +183,7 @@ pub proof fn an_extra_run_of_the_risks_clears_them(
   require identical(mended.runs, backup.runs + [extra]) and mended.cutoff == backup.cutoff
   require extra.scope is :nothing and not is_off_a_later_list(backup, file.path, stay)
   require extra.list is some(listed) and (listed.has(file.path) or is_safe(backup, earlier, file))
-  require stay.there_by < extra.started <= survey.started and stay.last_seen <= survey.started
+  require stay.arrived_by < extra.started <= survey.started and stay.last_seen <= survey.started
   require every _, was in earlier.folders {
     every trip in was.trips { trip.back_by < extra.started }
   }

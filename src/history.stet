@@ -1,5 +1,12 @@
 // All the surveys so far, folded into what each path has held and when. It records only what was
 // seen, and not what was copied, so a run can be logged late or corrected.
+//
+// Three times say when a file was at its path. Each allows for different trips of its folders:
+// - `Stay.arrived_by` allows for none. Use it to compare arrivals, and to work out the other two.
+// - `Stay.arrived_or_carried_in_by` allows for those from before the stay was first found, whatever
+//   the log says. Use it to ask which runs met the file, for its word or to blame one of them.
+// - `absences.arrived_and_back_by` allows for those that the log shows to matter. Use it to ask
+//   whether a run's copy makes the file safe.
 part history_rules
 
 import bytes { Bytes }
@@ -18,14 +25,15 @@ pub data Stay {
   changed: Moment,
   first_changed: Moment,  // `changed` when this version was first seen, before any move or chmod
   origin: Origin,
-  there_by: Moment,  // the latest that the stay can have begun, leaving trips aside
+  arrived_by: Moment,  // the latest that the stay can have begun, leaving trips aside
   last_seen: Moment,
   gone_by: Moment? = none,
-  back_by: Moment? = none,  // its folder's when the stay was first found, if that's after there_by
+  // Its folder's `trips_over_by` when the stay was first found, if that's after `arrived_by`.
+  carried_in_by: Moment? = none,
 }
 
 // A file that was first found after a trip may only have come when its folder did.
-pub fn Stay.latest_start(self) -> Moment { @back_by else @there_by }
+pub fn Stay.arrived_or_carried_in_by(self) -> Moment { @carried_in_by else @arrived_by }
 
 // The span in which a folder's stamps allow that it was renamed away and back, with both ends
 // included. It begins when the survey that last found the folder started.
@@ -35,12 +43,12 @@ pub data FolderStay {
   id: FolderId,
   stamps: FolderStamps,
   origin: Origin,
-  there_by: Moment,
+  arrived_by: Moment,
   gone_by: Moment? = none,
   last_seen: Moment? = none,  // none in a history from before trips were recorded
   // Oldest first. A full run doesn't clear them, since its line in the log may yet be corrected.
   trips: List<Trip> = [],
-  back_by: Moment = long_ago,  // the end of the latest trip of this folder or one above it
+  trips_over_by: Moment = long_ago,  // the end of the latest trip of this folder or one above it
 }
 
 pub data History {
@@ -53,26 +61,38 @@ pub data History {
 
 pub History is Bytes { is_saved = true }
 
+// Saved histories have these fields under their first names.
+pub Stay is Bytes {
+  arrived_by as "there_by"
+  carried_in_by as "back_by"
+}
+
+pub FolderStay is Bytes {
+  arrived_by as "there_by"
+  trips_over_by as "back_by"
+}
+
 pub data ClockWentBack { from: Moment }
 
 // The top of the tree is taken to have been in place since before any run.
 const long_ago = Moment.from_seconds(-576_460_752_304)
 
 // Returns the latest time at which something that's new at its path can have got there. `stamp` is
-// its own, and `folder_there_by` is its folder's, since renaming a folder stamps nothing inside it.
+// its own, and `folder_arrived_by` is its folder's, since renaming a folder stamps nothing inside
+// it.
 fn latest_arrival(
   stamp: Moment,
-  folder_there_by: Moment,
+  folder_arrived_by: Moment,
   absent_at: Moment?,
   found_by: Moment,
 ) -> Moment {
   // Nothing is placed at a path before its stamp or its folder, unless it had been found by then.
-  claim result == found_by or (result >= stamp and result >= folder_there_by)
+  claim result == found_by or (result >= stamp and result >= folder_arrived_by)
 
   // Nor is it placed there before a survey that didn't find it.
   claim if absent_at is some(absent) and absent <= found_by { result >= absent }
 
-  stamped = max(stamp, folder_there_by)
+  stamped = max(stamp, folder_arrived_by)
 
   // Stamps from before a survey that didn't find it show nothing, as after a disk is mounted.
   if absent_at is some(absent) and stamped < absent { return found_by }
@@ -130,10 +150,10 @@ fn History.folder_stay(
   survey: Survey,
 ) -> FolderStay {
   claim result.id == folder.id and result.stamps == folder.stamps and result.gone_by is none
-  claim result.there_by >= @safe_arrival(folder, survey.finished)
+  claim result.arrived_by >= @safe_arrival(folder, survey.finished)
   claim folder.path == tree_paths.top
     or (@folders.get(tree_paths.parent(folder.path)) is some(above)
-      and result.there_by >= min(above.there_by, survey.finished))
+      and result.arrived_by >= min(above.arrived_by, survey.finished))
   claim result.last_seen == survey.started
   claim (folder.path == tree_paths.top and @surveyed is none)
     or @is_newcomer(folder)
@@ -143,17 +163,17 @@ fn History.folder_stay(
   (last_seen, found_by) = (survey.started, survey.finished)
   is_top = path == tree_paths.top
   if is_top and @surveyed is none {
-    return FolderStay { id, stamps, origin: :unknown, there_by: long_ago, last_seen }
+    return FolderStay { id, stamps, origin: :unknown, arrived_by: long_ago, last_seen }
   }
 
-  parent_there_by = if is_top { long_ago } else { @folder_of(path).there_by }
-  var back_by = if is_top { long_ago } else { @folder_of(path).back_by }
+  parent_arrived_by = if is_top { long_ago } else { @folder_of(path).arrived_by }
+  var trips_over_by = if is_top { long_ago } else { @folder_of(path).trips_over_by }
   if @folders.get(path) is some(stay) and stay.gone_by is none and stay.id == id {
     var trips = stay.trips
     if stay.new_trip(folder, @last_found(path, stay), found_by) is some(trip) { trips.push(trip) }
-    if trips.last() is some(trip) { back_by = max(back_by, trip.back_by) }
-    there_by = max(stay.there_by, parent_there_by)
-    return FolderStay { ..stay, stamps, there_by, last_seen, trips, back_by }
+    if trips.last() is some(trip) { trips_over_by = max(trips_over_by, trip.back_by) }
+    arrived_by = max(stay.arrived_by, parent_arrived_by)
+    return FolderStay { ..stay, stamps, arrived_by, last_seen, trips, trips_over_by }
   }
 
   last_looked = @last_looked(path)
@@ -163,9 +183,9 @@ fn History.folder_stay(
   }
 
   // If the last survey couldn't look here, only the old stay shows that the stamps were too early.
-  arrival = latest_arrival(named_by else found_by, parent_there_by, last_looked, found_by)
-  there_by = max(arrival, @folders.get(path)?.there_by else long_ago)
-  FolderStay { id, stamps, origin, there_by, last_seen, back_by }
+  arrival = latest_arrival(named_by else found_by, parent_arrived_by, last_looked, found_by)
+  arrived_by = max(arrival, @folders.get(path)?.arrived_by else long_ago)
+  FolderStay { id, stamps, origin, arrived_by, last_seen, trips_over_by }
 }
 
 fn History.add_folders(edit self, survey: Survey) {
@@ -255,7 +275,7 @@ fn History.new_stay(self, file: File, departures: Map<Version, Departure>, surve
   absent_at = @last_looked(file.path)
   departure = departures.get(file.version)
   folder = @folder_of(file.path)
-  there_by = latest_arrival(file.changed, folder.there_by, absent_at, survey.finished)
+  arrived_by = latest_arrival(file.changed, folder.arrived_by, absent_at, survey.finished)
   Stay {
     version: file.version,
     changed: file.changed,
@@ -265,16 +285,16 @@ fn History.new_stay(self, file: File, departures: Map<Version, Departure>, surve
     } else {
       origin_of(absent_at)
     },
-    there_by,
+    arrived_by,
     last_seen: survey.started,
-    back_by: if folder.back_by > there_by { folder.back_by } else { none },
+    carried_in_by: if folder.trips_over_by > arrived_by { folder.trips_over_by } else { none },
   }
 }
 
 // Extends a path's last stay if nothing has disturbed it, and otherwise begins the new one.
-fn extend_or_begin(edit stays: List<Stay>, take new: Stay, folder_there_by: Moment) {
+fn extend_or_begin(edit stays: List<Stay>, take new: Stay, folder_arrived_by: Moment) {
   // Whatever the path held before, the file can't inherit a time from before its folder came.
-  claim stays.last() is some(last) and last.there_by >= min(folder_there_by, old new.there_by)
+  claim stays.last() is some(last) and last.arrived_by >= min(folder_arrived_by, old new.arrived_by)
   claim stays.last() is some(last)
     and last.version == old new.version
     and last.changed == old new.changed
@@ -283,18 +303,18 @@ fn extend_or_begin(edit stays: List<Stay>, take new: Stay, folder_there_by: Mome
 
   // Nor can it inherit one from a stay that has ended, or from before it was touched.
   claim stays.last() is some(last)
-    and (last.there_by == old new.there_by
+    and (last.arrived_by == old new.arrived_by
       or ((old stays).last() is some(was)
         and was.gone_by is none
         and Stay { ..was, last_seen: last.last_seen } == last))
 
   if edit stays.last() is some(stay) and stay.gone_by is none and stay.version == new.version {
-    if stay.changed == new.changed and folder_there_by <= stay.there_by {
+    if stay.changed == new.changed and folder_arrived_by <= stay.arrived_by {
       stay.last_seen = new.last_seen
       return
     }
 
-    stay.gone_by = new.latest_start()
+    stay.gone_by = new.arrived_or_carried_in_by()
     new.origin = stay.origin
     new.first_changed = stay.first_changed
   }
@@ -320,8 +340,8 @@ fn History.add_files(edit self, survey: Survey) {
     }
 
     new = @new_stay(file, departures, survey)
-    folder_there_by = @folder_of(file.path).there_by
-    extend_or_begin(edit @files.get_or_insert(file.path, []), new, folder_there_by)
+    folder_arrived_by = @folder_of(file.path).arrived_by
+    extend_or_begin(edit @files.get_or_insert(file.path, []), new, folder_arrived_by)
   }
 }
 

@@ -13,7 +13,7 @@ fn surveyed_tree() -> (World, History) {
 test "an untouched file keeps its stay, however busy its folders are" {
   var (tree, history) = surveyed_tree()
   first = history.stays("./a/b/x")[0]
-  expect first.origin == :unknown and first.there_by == first.changed
+  expect first.origin == :unknown and first.arrived_by == first.changed
 
   for path in ["./y", "./a/y", "./a/b/y"] { tree.write(path) }
   history.add(tree.survey())
@@ -29,7 +29,7 @@ test "a file under a renamed folder arrives when the folder does" {
   history.add(tree.survey())
 
   [stay] = history.stays("./c/b/x") else panic("expected one stay")
-  expect stay.there_by == renamed and stay.origin == :moved("./a/b/x")
+  expect stay.arrived_by == renamed and stay.origin == :moved("./a/b/x")
   expect history.folder_of("./c/b/x").origin == :moved("./a/b/")
   expect history.stays("./a/b/x")[0].gone_by == tree.now + 1s
 }
@@ -44,7 +44,7 @@ test "a touched file begins a new stay, and keeps its origin" {
   history.add(tree.survey())
 
   [before, after] = history.stays("./x") else panic("expected two stays")
-  expect before.gone_by == touched and after.there_by == touched
+  expect before.gone_by == touched and after.arrived_by == touched
   expect after.origin == :moved("./a/b/x") and after.first_changed == written
 }
 
@@ -54,7 +54,7 @@ test "stamps from before a survey that didn't find the file aren't believed" {
   var found = tree.survey()
   found.files[1].changed -= 24h
   history.add(found)
-  expect history.stays("./y")[0].there_by == found.finished
+  expect history.stays("./y")[0].arrived_by == found.finished
 }
 
 test "what a survey can't read is neither gone nor known to be absent" {
@@ -66,7 +66,7 @@ test "what a survey can't read is neither gone nor known to be absent" {
 
   expect history.stays("./a/b/x").size == 1
   [stay] = history.stays("./a/b/y") else panic("expected one stay")
-  expect stay.origin == :unknown and stay.there_by == written
+  expect stay.origin == :unknown and stay.arrived_by == written
 }
 
 test "stamps that weren't believed still aren't after the folder has been locked and unlocked" {
@@ -81,7 +81,7 @@ test "stamps that weren't believed still aren't after the folder has been locked
   history.add(tree.survey(locked: "./c/"))
   tree.chmod("./c/")
   history.add(tree.survey())
-  expect history.folders["./c/"].there_by == found_by
+  expect history.folders["./c/"].arrived_by == found_by
 }
 
 test "a trip spans from the last survey that found the folder to the earlier of the two stamps" {

@@ -34,7 +34,7 @@ pub spec fn History.extends(self, path: Str, was: Stay, survey: Survey, earlier:
 
 // When the folder at this path is taken to have arrived.
 spec fn History.arrival(self, folder: Str, found_by: Moment) -> Moment {
-  min(@folders.get(folder)?.there_by else found_by, found_by)
+  min(@folders.get(folder)?.arrived_by else found_by, found_by)
 }
 
 // Whether the folder has come to its path since the history last saw that path, as by a rename.
@@ -97,7 +97,7 @@ pub spec fn History.untouched_stay(self, file: File) -> Stay? {
 // The earliest arrival for a file. Only one that has stayed untouched may keep the one that it had.
 spec fn History.safe_file_arrival(self, file: File, found_by: Moment) -> Moment {
   arrival = @new_arrival(file.path, file.changed, found_by)
-  if @untouched_stay(file) is some(stay) { min(stay.there_by, arrival) } else { arrival }
+  if @untouched_stay(file) is some(stay) { min(stay.arrived_by, arrival) } else { arrival }
 }
 
 // Whether `stay` carries on the one that this history has for the folder, whatever its stamps are.
@@ -111,12 +111,12 @@ spec fn History.is_carried_on(
 ) -> Bool {
   was = @folders.get(folder.path) else return false
   stay.origin == was.origin
-    and stay.there_by <= max(was.there_by, above)
+    and stay.arrived_by <= max(was.arrived_by, above)
     and @has_trips_in(stay, folder, found_by)
 }
 
 spec fn History.parent_arrival(self, path: Str) -> Moment {
-  if path == top { long_ago } else { @folders.get(parent(path))?.there_by else long_ago }
+  if path == top { long_ago } else { @folders.get(parent(path))?.arrived_by else long_ago }
 }
 
 // Whether the history has the folder just as the survey found it, from no earlier than its parent,
@@ -126,8 +126,8 @@ spec fn History.has_folder(self, folder: Folder, survey: Survey, earlier: Histor
   stay.id == folder.id
     and stay.stamps == folder.stamps
     and stay.gone_by is none
-    and (folder.path == top or stay.there_by >= @arrival(parent(folder.path), survey.finished))
-    and stay.there_by >= earlier.safe_arrival(folder, survey.finished)
+    and (folder.path == top or stay.arrived_by >= @arrival(parent(folder.path), survey.finished))
+    and stay.arrived_by >= earlier.safe_arrival(folder, survey.finished)
     and stay.last_seen == survey.started
     and ((folder.path == top and earlier.surveyed is none)
       or earlier.is_newcomer(folder)
@@ -141,10 +141,10 @@ spec fn History.has_file(self, file: File, survey: Survey, earlier: History) -> 
     and stay.changed == file.changed
     and stay.last_seen == survey.started
     and stay.gone_by is none
-    and stay.there_by >= @arrival(parent(file.path), survey.finished)
-    and stay.there_by >= earlier.safe_file_arrival(file, survey.finished)
+    and stay.arrived_by >= @arrival(parent(file.path), survey.finished)
+    and stay.arrived_by >= earlier.safe_file_arrival(file, survey.finished)
     and (earlier.untouched_stay(file) is not some(was)
-      or @parent_arrival(file.path) > was.there_by
+      or @parent_arrival(file.path) > was.arrived_by
       or @extends(file.path, was, survey, earlier))
 }
 
@@ -198,7 +198,7 @@ pub proof fn file_follows(
   require survey.is_tree() and history.has_survey(survey, earlier)
   require survey.folders.has(folder) and survey.files.has(file) and covers(folder.path, file.path)
   claim history.last_stay(file.path) is some(stay)
-    and stay.there_by >= history.arrival(folder.path, survey.finished)
+    and stay.arrived_by >= history.arrival(folder.path, survey.finished)
 
   tree_paths.parent_skips_no_folder(file.path)
   if survey.folders.find_where(own => own.path == parent(file.path)) is some(at) {
@@ -210,7 +210,7 @@ pub proof fn file_follows(
 pub spec fn History.had_folders_by(self, survey: Survey, path: Str, time: Moment) -> Bool {
   @surveyed is not none and every folder in survey.folders {
     if covers(folder.path, path) {
-      not @is_newcomer(folder) and @folders.get(folder.path) is some(was) and was.there_by <= time
+      not @is_newcomer(folder) and @folders.get(folder.path) is some(was) and was.arrived_by <= time
     }
   }
 }
@@ -227,7 +227,7 @@ proof fn folder_stays(
   require survey.is_tree() and history.has_survey(survey, earlier)
   require 0 <= index < survey.folders.size and covers(survey.folders[index].path, path)
   require earlier.had_folders_by(survey, path, time)
-  claim history.folders.get(survey.folders[index].path) is some(stay) and stay.there_by <= time
+  claim history.folders.get(survey.folders[index].path) is some(stay) and stay.arrived_by <= time
   decreases index
 
   above = parent(survey.folders[index].path)
@@ -240,10 +240,10 @@ proof fn folder_stays(
 pub proof fn file_stays(history: History, survey: Survey, earlier: History, file: File, was: Stay) {
   require survey.is_tree() and history.has_survey(survey, earlier)
   require survey.files.has(file) and earlier.untouched_stay(file) == was
-  require earlier.had_folders_by(survey, file.path, was.there_by)
+  require earlier.had_folders_by(survey, file.path, was.arrived_by)
   claim history.extends(file.path, was, survey, earlier)
 
   if survey.folders.find_where(own => own.path == parent(file.path)) is some(at) {
-    folder_stays(history, survey, earlier, file.path, was.there_by, at)
+    folder_stays(history, survey, earlier, file.path, was.arrived_by, at)
   }
 }

@@ -20,7 +20,7 @@ pub spec fn was_in_place(backup: Backup, history: History, path: Str, run: Run) 
 // there.
 spec fn is_left_out_in(backup: Backup, history: History, path: Str, stay: Stay) -> Bool {
   any run in backup.runs {
-    stay.latest_start() < run.started <= stay.last_seen
+    stay.arrived_or_carried_in_by() < run.started <= stay.last_seen
       and run.leaves_out(path, stay.version.modified)
       and was_in_place(backup, history, path, run)
   }
@@ -50,9 +50,9 @@ fn may_have_been_away(backup: Backup, history: History, path: FilePath, run: Run
 fn latest_in_stay(backup: Backup, history: History, path: FilePath, stay: Stay) -> Moment? {
   claim (result is not none) == is_left_out_in(backup, history, path, stay)
 
-  backup.runs_between(stay.latest_start(), stay.last_seen)
+  backup.runs_between(stay.arrived_or_carried_in_by(), stay.last_seen)
     .last_where(run => {
-      run.started > stay.latest_start()
+      run.started > stay.arrived_or_carried_in_by()
         and run.leaves_out(path, stay.version.modified)
         and not may_have_been_away(backup, history, path, run)
     })?.started
@@ -82,7 +82,8 @@ pub fn run_to_blame(backup: Backup, history: History, path: FilePath, now: Versi
 
   started = try latest_run(backup, history, path, now)
   is_copied_since = history.files[path].any(stay => {
-    looks_like(stay, now) and backup.probably_copied(path, stay, after: max(started, stay.there_by))
+    looks_like(stay, now)
+      and backup.probably_copied(path, stay, after: max(started, stay.arrived_by))
   })
 
   if is_copied_since and not backup.copies_tonight(now.modified) { none } else { started }

@@ -1,5 +1,5 @@
 // What a restore would hold at one path, once tonight's run is done.
-import ./absences { Absence, settled_by }
+import ./absences { Absence, arrived_and_back_by }
 import ./backup { Backup, Run }
 import ./history { History, Stay }
 import ./left_out { was_left_out }
@@ -14,7 +14,7 @@ pub type Holding =
 
 // The run copied the file, unless a trip had taken it away.
 pub spec fn is_copy(run: Run, path: Str, stay: Stay) -> Bool {
-  if not (stay.there_by < run.started <= stay.last_seen) { return false }
+  if not (stay.arrived_by < run.started <= stay.last_seen) { return false }
   if run.list is some(listed) { return listed.has(path) }
   match run.scope {
     :everything => true
@@ -52,7 +52,12 @@ fn is_protected(
   absences: [Absence],
 ) -> Bool {
   modified = stay.version.modified
-  backup.copied_between(path, modified, settled_by(stay.there_by, absences), stay.last_seen)
+  backup.copied_between(
+    path,
+    modified,
+    arrived_and_back_by(stay.arrived_by, absences),
+    stay.last_seen,
+  )
     or (backup.copies_tonight(modified)
       and left_out.latest_run(backup, history, path, stay.version) is none)
 }
@@ -70,8 +75,9 @@ pub fn holding(backup: Backup, history: History, path: FilePath, absences: [Abse
   stays = history.files[path]
   now = stays[stays.size - 1]
   if is_protected(backup, history, path, now, absences) { return :current }
-  last_copied =
-    stays.last_where(stay => backup.probably_copied(path, stay, after: stay.latest_start()))
+  last_copied = stays.last_where(
+    stay => backup.probably_copied(path, stay, after: stay.arrived_or_carried_in_by())
+  )
   copied = last_copied else return if backup.is_listed(path) { :unknown } else { :nothing }
   if copied.version == now.version { :lookalike } else { :earlier(copied.version.modified) }
 }
