@@ -114,7 +114,7 @@ fn Absences.add_trip(edit self, folder: Str, trip: Trip, backup: Backup) {
       == ((old self).doubts(path, copied) or casts_doubt(backup, folder, trip, path, copied))
   }
 
-  runs = backup.runs_within(trip.from, trip.back_by)
+  runs = backup.runs_during_trip(trip)
   for index, run in runs {
     invariant every path: Text, copied: Moment {
       @doubts(path, copied)

@@ -1,5 +1,5 @@
 // The runs that a restore would use, and what each of them copies.
-import ./history { Stay }
+import ./history { Stay, Trip }
 import ./run_log { Entry, Precision }
 import ./run_lists { Listed }
 import ./tree_paths { is_within }
@@ -187,45 +187,48 @@ pub fn Backup.is_listed(self, path: Str) -> Bool {
   @runs.any(run => run.list is some(listed) and listed.has(path))
 }
 
-// Returns the runs that started from one time to another, with both included.
-pub fn Backup.runs_between(self, from: Moment, until: Moment) -> [Run] {
-  claim every run in result { @runs.has(run) and from <= run.started <= until }
-  claim every run in @runs {
-    if from <= run.started <= until { result.has(run) }
+// Returns the runs that may have started in a trip's span. These are the ones that raise a doubt,
+// so a tie at either end counts, as does any moment that a logged time stands for.
+pub fn Backup.runs_during_trip(self, trip: Trip) -> List<Run> {
+  claim every run in result {
+    @runs.has(run) and run.starts_within(trip.from, trip.back_by)
   }
 
-  later = @runs[@runs.partition_point(run => run.started < from)..]
+  claim every run in @runs {
+    if run.starts_within(trip.from, trip.back_by) { result.has(run) }
+  }
+
+  // A run that's logged just as "T22" may have started at 22:59, and no logged time is coarser.
+  earliest = trip.from - Precision.hour.unit
+  later = @runs[@runs.partition_point(run => run.started < earliest)..]
+  later[..later.partition_point(run => run.started <= trip.back_by)].filter(
+    run => run.starts_within(trip.from, trip.back_by)
+  )
+}
+
+// Returns the runs whose logged times are after one time, and up to another. A run that starts just
+// as a file arrives isn't known to have met it.
+pub fn Backup.runs_between(self, after: Moment, until: Moment) -> [Run] {
+  claim every run in result { @runs.has(run) and after < run.started <= until }
+  claim every run in @runs {
+    if after < run.started <= until { result.has(run) }
+  }
+
+  later = @runs[@runs.partition_point(run => run.started <= after)..]
   later[..later.partition_point(run => run.started <= until)]
 }
 
-// Returns the runs that count as starting within a trip's span.
-pub fn Backup.runs_within(self, from: Moment, until: Moment) -> List<Run> {
-  claim every run in result { @runs.has(run) and run.starts_within(from, until) }
-  claim every run in @runs {
-    if run.starts_within(from, until) { result.has(run) }
-  }
-
-  @runs_between(from - Precision.hour.unit, until).filter(run => run.starts_within(from, until))
-}
-
-// Whether a run copied a file with this date that was at this path after `from` and up to `until`.
+// Whether one of `runs_between` copied a file with this path and date.
 pub fn Backup.copied_between(
   self,
   path: Str,
   modified: Moment,
-  from: Moment,
+  after: Moment,
   until: Moment,
 ) -> Bool {
-  claim result == @runs.any(run => from < run.started <= until and run.selects(path, modified))
+  claim result == @runs.any(run => after < run.started <= until and run.selects(path, modified))
 
-  first = @runs.partition_point(run => run.started <= from)
-  for index in first..@runs.size {
-    run = @runs[index]
-    if run.started > until { return false }
-    if run.selects(path, modified) { return true }
-  }
-
-  false
+  @runs_between(after, until).any(run => run.selects(path, modified))
 }
 
 // Whether a run copied a stay's file after this time, if the stay lasted until it was found to be

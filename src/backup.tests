@@ -18,15 +18,15 @@ test "a restore starts from the latest full run, and a recopy doesn't move the c
 }
 
 test "a tie counts as not copied" {
-  expect sample().copied_between("./x", at(301), from: at(399), until: at(999))
-  expect not sample().copied_between("./x", at(300), from: at(399), until: at(999))
-  expect not sample().copied_between("./x", at(301), from: at(400), until: at(999))
+  expect sample().copied_between("./x", at(301), after: at(399), until: at(999))
+  expect not sample().copied_between("./x", at(300), after: at(399), until: at(999))
+  expect not sample().copied_between("./x", at(301), after: at(400), until: at(999))
 }
 
 test "a recopy takes what's in its folder at the time, whatever the date" {
-  expect sample().copied_between("./a/b/x", at(0), from: at(450), until: at(999))
-  expect not sample().copied_between("./ab/x", at(0), from: at(450), until: at(999))
-  expect not sample().copied_between("./a/b/x", at(0), from: at(450), until: at(499))
+  expect sample().copied_between("./a/b/x", at(0), after: at(450), until: at(999))
+  expect not sample().copied_between("./ab/x", at(0), after: at(450), until: at(999))
+  expect not sample().copied_between("./a/b/x", at(0), after: at(450), until: at(499))
 }
 
 test "there's no restore without a full run" {
@@ -51,9 +51,9 @@ test "a run with a list copies just that, and an extra one doesn't move the cuto
     Map.of(lists_in_use(listed_log()), name => (name, Frozen.of(Set.of(["./{name}", "./a/"]))))
   backup = Backup(listed_log(), lists)
   expect backup.cutoff == at(300)
-  expect backup.copied_between("./monday", at(0), from: at(299), until: at(300))
-  expect not backup.copied_between("./monday", at(0), from: at(300), until: at(999))
-  expect not backup.copied_between("./a/x", at(250), from: at(0), until: at(999))
+  expect backup.copied_between("./monday", at(0), after: at(299), until: at(300))
+  expect not backup.copied_between("./monday", at(0), after: at(300), until: at(999))
+  expect not backup.copied_between("./a/x", at(250), after: at(0), until: at(999))
 }
 
 test "of two incremental runs at one time, the one with a list reaches back, in either order" {
@@ -61,6 +61,6 @@ test "of two incremental runs at one time, the one with a list reaches back, in 
   var log = [Entry { started: at(200), kind: :full }, plain, Entry { ..plain, list: "monday" }]
   if each(false, true) { log.reverse() }
   backup = Backup(log, Map.of_pairs([("monday", Frozen.of(Set<Text>()))]))
-  expect not backup.copied_between("./x", at(250), from: at(250), until: at(999))
+  expect not backup.copied_between("./x", at(250), after: at(250), until: at(999))
   expect backup.runs.any(run => run.leaves_out("./x", at(250)))
 }

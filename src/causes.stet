@@ -110,7 +110,7 @@ fn is_off_a_list_before_its_folder(
   stay: Stay,
 ) -> Bool {
   backup.runs_between(file.changed, arrived_and_back_by(stay.arrived_by, absences))
-    .any(run => run.started > file.changed and run.leaves_out(file.path, file.version.modified))
+    .any(run => run.leaves_out(file.path, file.version.modified))
 }
 
 // Explains a file by how it came to its path.

@@ -42,7 +42,7 @@ fn may_have_been_away(backup: Backup, history: History, path: FilePath, run: Run
 
   tree_paths.folders_above(path).any(folder => history.folders[folder].trips.any(trip => {
     run.starts_within(trip.from, trip.back_by)
-      and backup.runs_within(trip.from, trip.back_by).any(other => other.reaches(path))
+      and backup.runs_during_trip(trip).any(other => other.reaches(path))
   }))
 }
 
@@ -52,8 +52,7 @@ fn latest_in_stay(backup: Backup, history: History, path: FilePath, stay: Stay) 
 
   backup.runs_between(stay.arrived_or_carried_in_by(), stay.last_seen)
     .last_where(run => {
-      run.started > stay.arrived_or_carried_in_by()
-        and run.leaves_out(path, stay.version.modified)
+      run.leaves_out(path, stay.version.modified)
         and not may_have_been_away(backup, history, path, run)
     })?.started
 }
