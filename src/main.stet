@@ -2,10 +2,11 @@
 import cli
 import io
 import system
-import ./backup { Backup, NoFullRun, lists_in_use }
+import ./backup { Backup, NoFullRun }
 import ./findings { is_safe }
 import ./history { ClockWentBack, History }
 import ./history_file { Unusable }
+import ./inputs { Inputs }
 import ./proposal
 import ./report
 import ./report_file { NotSaved }
@@ -123,27 +124,12 @@ spec fn right_outcome(backup: Backup, fresh: Survey, history: History) -> Outcom
 }
 
 fn run(options: Options) -> Outcome {
-  // There's one backup, made from the whole log, and one survey, which the other claims are about.
+  // There's one backup and one survey, which the other claims are about.
   claim Backup.new.calls.size <= 1 and record_survey.calls.size <= 1
-  claim before Backup.new(log, _) {
-    any run_log.parse(_, _) returned parsed { log == parsed }
-  }
 
-  // Its lists are those in use, loaded from the folder that the user named.
-  claim before Backup.new(_, lists) {
-    any run_lists.load(_, _) returned loaded { identical(lists, loaded) }
-  }
-
-  claim before run_lists.load(folder, _) { folder == options.lists?.path() }
-  claim before run_lists.load(_, names) {
-    any run_log.parse(_, _) returned parsed {
-      any lists_in_use(log) returned in_use { log == parsed and names == in_use }
-    }
-  }
-
-  // They're the log, the tree and the history that the user named.
-  claim before run_log.parse(contents, _) {
-    any io.read(log, _) returned whole { log == options.runs.path() and contents == whole }
+  // They're of the log, the lists, the tree and the history that the user named.
+  claim before inputs.load(log, lists) {
+    log == options.runs.path() and lists == options.lists?.path()
   }
 
   claim before record_survey(tree, folder, _) {
@@ -211,8 +197,8 @@ fn run(options: Options) -> Outcome {
   }
 
   // It's also kept from every file that was read, which the log and each list in use are.
-  claim before report_file.save(_, _, _, _, _, inputs) {
-    every io.read(input, _) returned _ { inputs.any(kept => kept == input) }
+  claim before report_file.save(_, _, _, _, _, spared) {
+    every io.read(input, _) returned _ { spared.any(kept => kept == input) }
   }
 
   // If it's asked for and can't be saved, the run fails with nothing printed.
@@ -233,9 +219,7 @@ fn run(options: Options) -> Outcome {
     }
   }
 
-  entries = run_log.parse(io.read(options.runs.path()), Clock.now())
-  list_names = lists_in_use(entries)
-  backup = Backup(entries, run_lists.load(options.lists?.path(), list_names))
+  Inputs { backup, files: files_read } = inputs.load(options.runs.path(), options.lists?.path())
   (fresh, history) = record_survey(options.tree.path(), options.history.path(), backup.full_run)
   found = findings.assess(backup, history, fresh.files, fresh.finished)
   at_risk = found.at_risk.map(risk => risk.file.path)
@@ -254,7 +238,7 @@ fn run(options: Options) -> Outcome {
       options.tree.path(),
       fresh,
       options.history.path(),
-      [options.runs.path()] + run_lists.files_of(options.lists?.path(), list_names),
+      files_read,
     ) catch reason {
       fail ReportNotSaved { file: file.text(), reason }
     }

@@ -37,33 +37,37 @@ fn parse(contents: [u8]) -> Set<Text> {
 
 fn path_in(folder: Path, name: Str) -> Path { "{folder}/{name}" }
 
-// Returns the files that `load` reads.
-pub fn files_of(folder: Path?, names: [Text]) -> List<Path> {
-  lists = folder else return []
-  names.map(name => path_in(lists, name))
-}
+// `files` are those that the lists were read from.
+pub data Lists { by_name: Map<Text, Listed> = Map(), files: List<Path> = [] }
 
-fn read_list(folder: Path?, name: Str) -> Set<Text> {
-  lists = folder else fail Problem.no_folder
+fn Lists.add(edit self, folder: Path?, name: Str) {
+  given = folder else fail Problem.no_folder
   if name.has('/') { fail Problem.slash_in_name }
-  parse(io.read(path_in(lists, name)))
+  file = path_in(given, name)
+  @by_name[name] = Frozen.of(parse(io.read(file)))
+  @files.push(file)
 }
 
-// Returns the lists by name. The folder is only needed if there are any.
-pub fn load(folder: Path?, names: [Text]) -> Map<Text, Listed> uses files.read {
-  claim every io.read(path, _) returned _ { files_of(folder, names).any(file => file == path) }
+// The folder is only needed if there are any names.
+pub fn load(folder: Path?, names: [Text]) -> Lists uses files.read {
+  // Nothing is read but the named lists, and the result has each file that was.
+  claim every io.read(path, _) returned _ {
+    folder is some(given) and names.any(name => path == path_in(given, name))
+  }
 
-  var lists = Map<Text, Listed>()
+  claim if succeeds {
+    every io.read(path, _) returned _ { result.files.any(file => file == path) }
+  }
+
+  var lists = Lists {}
   for name in names {
-    if lists.has(name) { continue }
-    paths = read_list(folder, name) catch failure {
+    if lists.by_name.has(name) { continue }
+    lists.add(folder, name) catch failure {
       match failure {
         Problem(problem) => fail BadList { name, reason: :refused(problem) }
         io.Error(e) => fail BadList { name, reason: :unreadable(e) }
       }
     }
-
-    lists[name] = Frozen.of(paths)
   }
 
   lists
