@@ -2,6 +2,7 @@
 import cli
 import io
 import system
+import ./assessment { Assessment }
 import ./backup { Backup, NoFullRun }
 import ./findings { is_safe }
 import ./history { ClockWentBack, History }
@@ -37,6 +38,16 @@ Options is cli.Cli {
   report as "--report FILE"
 }
 
+// What's printed in place of the report.
+type Summary = files | folders | verdict
+
+// Returns none if the report itself is printed.
+fn Options.summary(self) -> Summary? {
+  if @files_only { return :files }
+  if @folders_only { return :folders }
+  if @report is not none { :verdict } else { none }
+}
+
 table Outcome | exit_code: u8 {
   all_safe    | 0
   at_risk     | 1
@@ -47,7 +58,16 @@ table Outcome | exit_code: u8 {
 data HistoryInTree {}
 data ReportNotSaved { file: Text, reason: NotSaved }
 
+// Each step of `run` has claims about the calls that it makes, and nothing else makes those calls.
 claim never uses files except [files.read, record_survey, report_file.save]
+claim never uses run_log.parse except [inputs.load]
+claim never uses run_lists.load except [inputs.load]
+claim never uses Backup.new except [inputs.load]
+claim never uses report.write except [deliver_report]
+claim never uses report_file.save except [deliver_report]
+claim never uses report.file_list except [print_summary]
+claim never uses report.folder_list except [print_summary]
+claim never uses report.verdict except [print_summary, report.write]
 
 // Surveys the tree, and adds that to the saved history. Other surveys wait meanwhile, so that they
 // go into the history in order.
@@ -95,39 +115,88 @@ fn record_survey(tree: Path, folder: Path, full_run: Moment) -> (Survey, History
   (fresh, history)
 }
 
-// Whether the folders cover every file that isn't safe, and each has such a file below it.
-spec fn cover_the_risks(
-  folders: [proposal.Folder],
-  backup: Backup,
-  fresh: Survey,
-  history: History,
-) -> Bool {
-  (every file in fresh.files {
-    is_safe(backup, history, file) or folders.any(folder => covers(folder.path, file.path))
-  })
-    and every folder in folders {
-      fresh.files.any(file => covers(folder.path, file.path) and not is_safe(backup, history, file))
-    }
-}
-
-// Whether these are the paths of just the files that aren't safe.
-spec fn are_the_risks(paths: [FilePath], backup: Backup, fresh: Survey, history: History) -> Bool {
-  (every file in fresh.files { is_safe(backup, history, file) or paths.has(file.path) })
-    and every path in paths {
-      fresh.files.any(file => file.path == path and not is_safe(backup, history, file))
-    }
-}
-
 spec fn right_outcome(backup: Backup, fresh: Survey, history: History) -> Outcome {
   if fresh.unread.size > 0 { return :incomplete }
   if every file in fresh.files { is_safe(backup, history, file) } { :all_safe } else { :at_risk }
 }
 
-fn run(options: Options) -> Outcome {
-  // There's one backup and one survey, which the other claims are about.
-  claim Backup.new.calls.size <= 1 and record_survey.calls.size <= 1
+fn outcome_of(assessed: Assessment) -> Outcome {
+  claim result == right_outcome(assessed.backup, assessed.survey, assessed.history)
 
-  // They're of the log, the lists, the tree and the history that the user named.
+  if not assessed.survey.unread.is_empty() { return :incomplete }
+  if assessed.paths_at_risk.is_empty() { :all_safe } else { :at_risk }
+}
+
+// Saves the report if the user named a file for it, and otherwise prints it.
+fn deliver_report(assessed: Assessment, options: Options, files_read: [Path]) {
+  claim before report.write(_, shown, _, found, folders) {
+    shown == assessed.survey and found == assessed.found and folders == assessed.proposed
+  }
+
+  // What's saved is that whole report. It goes where the user said, and is kept from the tree and
+  // the history that the user named.
+  claim before report_file.save(file, text, tree, shown, folder, _) {
+    (any report.write(_, _, _, _, _) returned written { text == written })
+      and shown == assessed.survey
+      and options.report?.path() == some(file)
+      and tree == options.tree.path()
+      and folder == options.history.path()
+  }
+
+  Assessment { backup, survey: fresh, history, found, proposed, .. } = assessed
+  text = report.write(history.root, fresh, backup, found, proposed)
+  file = options.report else return io.with_stdout(print => print(text))
+  (tree, history_folder) = (options.tree.path(), options.history.path())
+  report_file.save(file.path(), text, tree, fresh, history_folder, files_read) catch reason {
+    fail ReportNotSaved { file: file.text(), reason }
+  }
+}
+
+fn print_summary(assessed: Assessment, summary: Summary) {
+  claim before report.file_list(paths) { paths == assessed.paths_at_risk }
+  claim before report.folder_list(folders) { folders == assessed.proposed }
+  claim before report.verdict(shown, risks) {
+    shown == assessed.survey and risks == assessed.found.at_risk
+  }
+
+  // A list has no place to say that the survey is incomplete.
+  if summary is :files | :folders {
+    for unread in assessed.survey.unread {
+      Log.line("backup-misses: couldn't read {unread.path}: {unread.reason}")
+    }
+  }
+
+  io.with_stdout(print => match summary {
+    :files => print(report.file_list(assessed.paths_at_risk))
+    :folders => print(report.folder_list(assessed.proposed))
+    :verdict => print("{report.verdict(assessed.survey, assessed.found.at_risk)}\n")
+  })
+}
+
+// Whether it's of the backup that was loaded and the survey that was recorded.
+spec fn is_of_this_run(assessed: Assessment) -> Bool {
+  (any Backup.new(_, _) returned backup { identical(assessed.backup, backup) })
+    and any record_survey(_, _, _) returned (fresh, history) {
+      assessed.survey == fresh and identical(assessed.history, history)
+    }
+}
+
+// A list or the report is printed, whole, or else the verdict in place of a report that's saved.
+spec fn has_printed_as_asked(options: Options) -> Bool {
+  if options.folders_only {
+    any report.folder_list(_) returned list { io.printed() == list }
+  } else if options.files_only {
+    any report.file_list(_) returned list { io.printed() == list }
+  } else if options.report is not none {
+    any report.verdict(_, _) returned line { io.printed() == "{line}\n".bytes }
+  } else {
+    any report.write(_, _, _, _, _) returned text { io.printed() == text.bytes }
+  }
+}
+
+fn run(options: Options) -> Outcome {
+  // There's one backup and one survey, of the log, lists, tree and history that the user named.
+  claim Backup.new.calls.size <= 1 and record_survey.calls.size <= 1
   claim before inputs.load(log, lists) {
     log == options.runs.path() and lists == options.lists?.path()
   }
@@ -139,64 +208,17 @@ fn run(options: Options) -> Outcome {
   // A list that's refused leaves the history as it was.
   claim before record_survey(_, _, _) { run_lists.load returned _ }
 
-  // Every surveyed file counts toward the outcome, the lists and the report.
+  // Every answer comes from that backup and that survey, so a survey that's refused saves nothing.
+  claim before deliver_report(assessed, given, _) {
+    is_of_this_run(assessed) and identical(given, options)
+  }
+
+  claim before print_summary(assessed, _) { is_of_this_run(assessed) }
   claim if succeeds {
-    any Backup.new(_, _) returned backup {
-      any record_survey(_, _, _) returned (fresh, history) {
-        result == right_outcome(backup, fresh, history)
-      }
-    }
+    any outcome_of(assessed) returned outcome { is_of_this_run(assessed) and result == outcome }
   }
 
-  claim before report.folder_list(folders) {
-    any Backup.new(_, _) returned backup {
-      any record_survey(_, _, _) returned (fresh, history) {
-        cover_the_risks(folders, backup, fresh, history)
-      }
-    }
-  }
-
-  claim before report.file_list(paths) {
-    any Backup.new(_, _) returned backup {
-      any record_survey(_, _, _) returned (fresh, history) {
-        are_the_risks(paths, backup, fresh, history)
-      }
-    }
-  }
-
-  claim before report.write(_, shown, _, found, folders) {
-    any Backup.new(_, _) returned backup {
-      any record_survey(_, _, _) returned (fresh, history) {
-        shown == fresh
-          and found.are_exact(backup, history, fresh.files, fresh.finished)
-          and cover_the_risks(folders, backup, fresh, history)
-      }
-    }
-  }
-
-  claim before report.verdict(shown, risks) {
-    any Backup.new(_, _) returned backup {
-      any record_survey(_, _, _) returned (fresh, history) {
-        any findings.assess(_, _, _, _) returned found {
-          shown == fresh
-            and risks == found.at_risk
-            and found.are_exact(backup, history, fresh.files, fresh.finished)
-        }
-      }
-    }
-  }
-
-  // What's saved is a whole report of that survey, so a survey that's refused saves nothing. It
-  // goes where the user said, and is kept from the tree and the history that the user named.
-  claim before report_file.save(file, text, tree, shown, folder, _) {
-    (any report.write(_, _, _, _, _) returned written { text == written })
-      and (any record_survey(_, _, _) returned (fresh, _) { shown == fresh })
-      and options.report?.path() == some(file)
-      and tree == options.tree.path()
-      and folder == options.history.path()
-  }
-
-  // It's also kept from every file that was read, which the log and each list in use are.
+  // The report is kept from every file that was read, which the log and each list in use are.
   claim before report_file.save(_, _, _, _, _, spared) {
     every io.read(input, _) returned _ { spared.any(kept => kept == input) }
   }
@@ -206,62 +228,17 @@ fn run(options: Options) -> Outcome {
     fails and io.printed() is some(out) and out.is_empty()
   }
 
-  // A list or the report is printed, whole, or else the verdict in place of a report that's saved.
-  claim if succeeds {
-    if options.folders_only {
-      any report.folder_list(_) returned list { io.printed() == list }
-    } else if options.files_only {
-      any report.file_list(_) returned list { io.printed() == list }
-    } else if options.report is not none {
-      any report.verdict(_, _) returned line { io.printed() == "{line}\n".bytes }
-    } else {
-      any report.write(_, _, _, _, _) returned text { io.printed() == text.bytes }
-    }
-  }
+  claim if succeeds { has_printed_as_asked(options) }
 
-  Inputs { backup, files: files_read } = inputs.load(options.runs.path(), options.lists?.path())
+  Inputs { backup, files } = take inputs.load(options.runs.path(), options.lists?.path())
   (fresh, history) = record_survey(options.tree.path(), options.history.path(), backup.full_run)
-  found = findings.assess(backup, history, fresh.files, fresh.finished)
-  at_risk = found.at_risk.map(risk => risk.file.path)
-  folders = proposal.propose(fresh.files, at_risk, options.max_folders)
-  prove found.are_exact(backup, history, fresh.files, fresh.finished)
-  prove are_the_risks(at_risk, backup, fresh, history)
-  prove cover_the_risks(folders, backup, fresh, history)
-  prove at_risk.is_empty() == every file in fresh.files { is_safe(backup, history, file) }
+  assessed = Assessment(backup, fresh, history, options.max_folders)
 
-  // This comes first, so that nothing is printed if it fails.
-  if options.report is some(file) {
-    text = report.write(history.root, fresh, backup, found, folders)
-    report_file.save(
-      file.path(),
-      text,
-      options.tree.path(),
-      fresh,
-      options.history.path(),
-      files_read,
-    ) catch reason {
-      fail ReportNotSaved { file: file.text(), reason }
-    }
-  }
-
-  if options.folders_only or options.files_only {
-    for unread in fresh.unread {
-      Log.line("backup-misses: couldn't read {unread.path}: {unread.reason}")
-    }
-  }
-
-  if options.files_only {
-    io.with_stdout(print => print(report.file_list(at_risk)))
-  } else if options.folders_only {
-    io.with_stdout(print => print(report.folder_list(folders)))
-  } else if options.report is not none {
-    io.with_stdout(print => print("{report.verdict(fresh, found.at_risk)}\n"))
-  } else {
-    io.with_stdout(print => print(report.write(history.root, fresh, backup, found, folders)))
-  }
-
-  if not fresh.unread.is_empty() { return :incomplete }
-  if at_risk.is_empty() { :all_safe } else { :at_risk }
+  // The report comes first, so that nothing is printed if it can't be saved.
+  summary = options.summary()
+  if summary is none or options.report is not none { deliver_report(assessed, options, files) }
+  if summary is some(kind) { print_summary(assessed, kind) }
+  outcome_of(assessed)
 }
 
 fn main() -> u8 {
