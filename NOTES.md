@@ -26,41 +26,43 @@ README.md explains the words that these use. Its "Limits" are the exceptions tha
    holds part of a report, and if the survey is refused, it's as it was.
 
 ## Other rules
-- A file is at risk when the evidence can't settle it, as after a `chmod`, or when a busy folder may
-  hide a rename. Such files are listed apart, as unconfirmed, and the proposed folders cover them.
-- The backup doesn't copy a file that's dated exactly at the previous run's start.
+### Runs and lists
 - A restore uses the latest full run and every run since, with later copies replacing earlier ones
   and nothing deleted.
+- The backup doesn't copy a file that's dated exactly at the previous run's start. Tonight's run
+  goes by dates, even if earlier runs have lists.
+- Except against a span, a run whose logged time has no fraction started just as that unit began.
+- Of two incremental runs that are logged at the same time, one with a list counts as the earlier.
+- A list's name is the rest of its line in the log. Spaces around it are dropped, as they are around
+  a folder's. A list that's a link out of the `--lists` folder counts as unreadable.
+- A list's entries are taken byte for byte. A folder's entry stands for nothing below it, and an
+  empty list means that nothing was copied. Each report goes by the lists as they then stand.
+
+### Surveys and the history
+- A symbolic link counts as a file, and isn't followed. Pipes, sockets, devices and empty folders
+  are ignored. Disks and folders that are mounted in the tree are surveyed.
+- Listing a folder may update its access time, as the disk's mount options say.
+- A folder whose birth time can't be read, on a disk that has them, counts as unread.
+- Something that's moved during a survey may be absent from it. The next survey finds it.
+- What left the tree before the latest full run is dropped from the history.
+- A folder's trips are kept for as long as it stays at its path, even past a full run, since that
+  run's line may yet be corrected. Each takes some 20 bytes, however many files are below it.
+- Histories that earlier releases saved still open. If one doesn't say which survey last found a
+  folder, and the last survey couldn't read that folder, its trip's span takes in every earlier run.
+
+### Words and causes
+- A file is at risk when the evidence can't settle it, as after a `chmod`, or when a busy folder may
+  hide a rename. Such files are listed apart, as unconfirmed.
+- A file whose path is on a list is in doubt where it would be missing, since a list doesn't show
+  which file was there.
 - A move is one inside the tree. A file or folder that comes from outside counts as an old date, as
   does a new hard link.
 - A clock is called slow when three or more separate deliveries arrive with the same lag, to within
-  two seconds of the next. Until then its files count as old dates. They may also do so if the
-  deliveries are seconds apart with rounded dates, or rewrite one file.
+  two seconds of the next. Until then its files count as old dates.
 - Files that arrive less than a second apart are an import, and count as old dates, if they have two
   different lags in one folder or five in the tree. Old files that trickle in more slowly may match
   by chance, and be blamed on a clock.
 - A date in 1980 or earlier is blamed on a clock that was never set.
-- A file that's dated in the future isn't at risk, and doesn't change the exit code, unless a run
-  has left it out.
-- A symbolic link counts as a file, and isn't followed. Pipes, sockets, devices and empty folders
-  are ignored. Disks and folders that are mounted in the tree are surveyed.
-- Listing a folder may update its access time, as the disk's mount options say. Nothing else
-  changes.
-- A folder whose birth time can't be read, on a disk that has them, counts as unread.
-- Something that's moved during a survey may be absent from it. The next survey finds it.
-- A file at risk directly in the top folder makes the top the only proposal.
-- A folder with a control character in its name is covered by proposing one above it. The report
-  shows such bytes, and backslashes, as `\xNN`.
-- These are refused: a run in the future or without a UTC offset, a log whose last line has no
-  newline, a history that's damaged or of another tree, a history file that's a symbolic link, and a
-  clock that has gone back since the previous survey.
-- What left the tree before the latest full run is dropped from the history.
-- A folder's trips are kept for as long as it stays at its path, even past a full run, since that
-  run's line may yet be corrected. Each takes some 20 bytes, however many files are below it.
-- If the last survey couldn't read a folder, and an older history doesn't say which survey last
-  found it, its trip's span takes in every earlier run.
-- Spaces around a list's name in the log are dropped, as they are around a folder's. A list that's a
-  link out of the `--lists` folder counts as unreadable.
 - A file that a run's list lacks, but that isn't known to have been there, has its usual cause. If
   its folder may have come after the run, and no move was seen, that's an old date. The list shows
   that the run made no copy, so that run doesn't put the file in doubt.
@@ -70,9 +72,23 @@ README.md explains the words that these use. Its "Limits" are the exceptions tha
 - A file stops counting as left out once a later run has probably copied it, even if it's in doubt,
   unless it's dated after the last backup. If such a file is copied and then touched, it's in doubt
   under "Left out by a run" until a logged run copies it again.
-- Of two incremental runs that are logged at the same time, one with a list counts as the earlier.
+
+### What's printed and saved
+- A file at risk directly in the top folder makes the top the only proposal.
+- A folder with a control character in its name is covered by proposing one above it. The report
+  shows such bytes, and backslashes, as `\xNN`.
+- Each path that `--files-only` prints begins with `./`.
 - A saved report keeps the mode of the file that it replaces, and a new one goes by the umask. If
-  FILE is a symbolic link, what it leads to is replaced, and the link stays. A link that's in
-  the history folder can't lead out of it. A read-only FILE can't be saved to.
-- A hard link to a surveyed file, to the run log or to a list in use is refused as FILE too.
+  `--report`'s FILE is a symbolic link, what it leads to is replaced, and the link stays. A link
+  that's in the history folder can't lead out of it.
 - If surveys at the same time save to one FILE, it ends with the whole report of the last to save.
+
+### Refusals
+- These are refused: a run in the future or without a UTC offset, a log whose last line has no
+  newline, a history that's damaged or of another tree, a history file that's a symbolic link, a
+  clock that has gone back since the previous survey, and `--files-only` with `--folders-only`.
+- A list in use is refused if there's no `--lists`, if its name has a slash, if it can't be read, or
+  if it has an unended last entry, an absolute path or a `..` step.
+- FILE can't be read-only, a pipe or a stream such as `/dev/stdout`. Nor can it be a hard link to a
+  surveyed file, to the run log or to a list in use. If the report can't be saved, standard error
+  names FILE and the reason, and the history keeps that survey.

@@ -60,26 +60,31 @@ stamps() { find tree/ -printf '%p %s %T@ %C@\n' | sort; }
 
 skip() { echo "$1" > "$SKIP_FILE"; exit 0; }
 
-# Usage: readme_commands TEXT. Prints the block of README.md's commands that has this text.
+# Usage: readme_block TEXT. Prints the indented block of README.md that has this text.
 readme=$(dirname "$0")/../README.md
-readme_commands() {
+readme_block() {
   awk -v RS= -v text="$1" '/^    / && index($0, text) { print; n++ } END { exit n != 1 }' "$readme"
+}
+
+# Usage: install_program FILE. Makes that file run the built program.
+install_program() {
+  mkdir -p "$(dirname "$1")"
+  printf '#!/bin/sh\nexec "$PROGRAM" "$@"\n' > "$1"
+  chmod +x "$1"
 }
 
 # Saves README.md's copying commands in $top, as full.sh, incremental.sh, extra.sh and loop.sh, and
 # puts the program on the path for them.
 use_readme_commands() {
-  readme_commands ' full list ' > "$top/full.sh"
-  readme_commands ' extra list ' > "$top/extra.sh"
-  readme_commands ' --folders-only |' > "$top/loop.sh"
+  readme_block ' full list ' > "$top/full.sh"
+  readme_block ' extra list ' > "$top/extra.sh"
+  readme_block ' --folders-only |' > "$top/loop.sh"
 
   # README.md gives these two changes in words. The run copies what's dated after $since.
   sed 's/-C /--newer-mtime="${since?}" -C /; s/ full / incremental /' "$top/full.sh" \
     > "$top/incremental.sh"
 
-  mkdir "$top/bin"
-  printf '#!/bin/sh\nexec "$PROGRAM" "$@"\n' > "$top/bin/backup-misses"
-  chmod +x "$top/bin/backup-misses"
+  install_program "$top/bin/backup-misses"
   PATH=$top/bin:$PATH
 }
 
