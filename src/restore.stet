@@ -52,12 +52,8 @@ fn is_protected(
   absences: [Absence],
 ) -> Bool {
   modified = stay.version.modified
-  backup.copied_between(
-    path,
-    modified,
-    arrived_and_back_by(stay.arrived_by, absences),
-    stay.last_seen,
-  )
+  in_place_by = arrived_and_back_by(stay.arrived_by, absences)
+  backup.copied_between(path, modified, in_place_by, stay.last_seen)
     or (backup.copies_tonight(modified)
       and left_out.latest_run(backup, history, path, stay.version) is none)
 }
