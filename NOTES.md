@@ -31,6 +31,7 @@ README.md explains the words that these use. Its "Limits" are the exceptions tha
   and nothing deleted.
 - The backup doesn't copy a file that's dated exactly at the previous run's start. Tonight's run
   goes by dates, even if earlier runs have lists.
+- What's logged as `copied` is always a whole folder, so `./a` never takes in `./ab/x`.
 - Except against a span, a run whose logged time has no fraction started just as that unit began.
 - Of two incremental runs that are logged at the same time, one with a list counts as the earlier.
 - A list's name is the rest of its line in the log. Spaces around it are dropped, as they are around
@@ -44,6 +45,8 @@ README.md explains the words that these use. Its "Limits" are the exceptions tha
 - Listing a folder may update its access time, as the disk's mount options say.
 - A folder whose birth time can't be read, on a disk that has them, counts as unread.
 - Something that's moved during a survey may be absent from it. The next survey finds it.
+- Something that's new at its path isn't taken to have arrived before the previous survey, if that
+  looked there. A folder that has stayed never has its arrival moved back to an earlier time.
 - What left the tree before the latest full run is dropped from the history.
 - A folder's trips are kept for as long as it stays at its path, even past a full run, since that
   run's line may yet be corrected. Each takes some 20 bytes, however many files are below it.

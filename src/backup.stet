@@ -228,7 +228,15 @@ pub fn Backup.copied_between(
 ) -> Bool {
   claim result == @runs.any(run => after < run.started <= until and run.selects(path, modified))
 
-  @runs_between(after, until).any(run => run.selects(path, modified))
+  // This runs for every file, and the first run usually settles it, so don't search for the last.
+  first = @runs.partition_point(run => run.started <= after)
+  for index in first..@runs.size {
+    run = @runs[index]
+    if run.started > until { return false }
+    if run.selects(path, modified) { return true }
+  }
+
+  false
 }
 
 // Whether a run copied a stay's file after this time, if the stay lasted until it was found to be

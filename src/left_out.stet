@@ -67,8 +67,9 @@ pub fn latest_run(backup: Backup, history: History, path: FilePath, now: Version
   claim (result is not none) == was_left_out(backup, history, path, now)
 
   history.files[path]
-    .filter(stay => looks_like(stay, now))
-    .filter_map(stay => latest_in_stay(backup, history, path, stay))
+    .filter_map(stay => {
+      if looks_like(stay, now) { latest_in_stay(backup, history, path, stay) } else { none }
+    })
     .max()
 }
 

@@ -3,7 +3,7 @@ import printf
 import system
 import zone
 import ./backup { Backup }
-import ./causes { Cause }
+import ./causes { Cause, Evidence }
 import ./findings { Findings, Risk }
 import ./proposal
 import ./survey { File, Survey, Unread }
@@ -45,17 +45,18 @@ fn status_of(risk: Risk) -> Str {
   if risk.holding is :nothing { "missing" } else { "outdated" }
 }
 
-fn reason(risk: Risk) -> Text {
-  dated = "dated {date(risk.file.version.modified)}"
-  match risk.evidence {
+fn dated(file: File) -> Text { "dated {date(file.version.modified)}" }
+
+fn reason(file: File, evidence: Evidence) -> Text {
+  match evidence {
     :left_out(started, _) => "not in the list of the run at {date(started)}"
     :folder_moved(from, to) => "folder {printable(from)} became {printable(to)}"
     :file_moved(from) => "was {printable(from)}"
-    :folder_brought_in(folder) => "{dated}, came in with {printable(folder)}"
-    :arrived_old(at) => "{dated}, arrived {date(at)}"
-    :slow_clock(lag) => "{dated} by a clock {span(lag)} slow"
-    :unset_clock => "{dated} by a clock that was never set"
-    :slow_disk_clock => "{dated}, and stamped by the disk before a survey that didn't find it"
+    :folder_brought_in(folder) => "{dated(file)}, came in with {printable(folder)}"
+    :arrived_old(at) => "{dated(file)}, arrived {date(at)}"
+    :slow_clock(lag) => "{dated(file)} by a clock {span(lag)} slow"
+    :unset_clock => "{dated(file)} by a clock that was never set"
+    :slow_disk_clock => "{dated(file)}, and stamped by the disk before a survey that didn't find it"
     :touched(at) => "same size and date as its copy, but touched or moved as late as {date(at)}"
     :folder_unseen(folder, at) =>
       "{printable(folder)} may have been moved here as late as {date(at)}"
@@ -63,7 +64,8 @@ fn reason(risk: Risk) -> Text {
 }
 
 fn risk_line(risk: Risk) -> Text {
-  var line = "{status_of(risk).pad_end(8)}  {printable(risk.file.path)}  ({reason(risk)}"
+  why = reason(risk.file, risk.evidence)
+  var line = "{status_of(risk).pad_end(8)}  {printable(risk.file.path)}  ({why}"
   if risk.holding is :earlier(modified) { line.add("; the copy is dated {date(modified)}") }
   line + ")"
 }
